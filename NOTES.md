@@ -1,0 +1,14 @@
+# Notes
+
+## Open questions about the spec
+- A modular power with a negative exponent has a meaning when the base has an inverse. SPEC.md doesn't mention inverses, so every negative exponent is an error.
+- SPEC.md doesn't give the sign of a modular power. It's the Euclidean remainder, which is never negative, even for a negative modulus.
+
+## Rules that must always hold
+1. A sum, a difference, a product or a power is exact at every size, so the ring laws hold, and Karatsuba's method gives the schoolbook answer.
+2. Quotient times divisor plus remainder is the dividend. The remainder is smaller than the divisor, and has the sign that its kind of division promises.
+3. A root is the true root rounded toward zero.
+4. Shifts and bit operations treat a negative number as two's complement with endless ones in front.
+5. A number comes back unchanged from text or a machine integer, and one that doesn't fit is never cut down to fit.
+6. An undefined operation returns an error, and never a crash or a made-up answer.
+7. Equal numbers are equal however they were reached, and comparison follows the number line.
