@@ -1,0 +1,182 @@
+// Loops over limbs, which are the digits of a number in base 2^64, with the lowest first.
+//
+// Nothing here allocates. A slice may have zeros at its top, and what doesn't fit in it is returned
+// as a carry or a borrow.
+
+// What a limb at this position is multiplied by, which is 2^(64 * position).
+internal spec fn weight(position: Int) -> Int {
+  claim result >= 1
+
+  if position <= 0 { 1 } else { (1 << 64) * weight(position - 1) }
+}
+
+// The number that some limbs stand for. Every claim about arithmetic rests on this definition.
+internal spec fn value(limbs: [u64]) -> Int {
+  claim 0 <= result < weight(limbs.size)
+
+  if limbs.size == 0 { return 0 }
+  top = limbs.size - 1
+  value(limbs[..top]) + limbs[top] * weight(top)
+}
+
+internal spec fn is_trimmed(limbs: [u64]) -> Bool { limbs.size == 0 or limbs[limbs.size - 1] != 0 }
+
+internal proof fn weight_of_sum(m: Int, n: Int) {
+  require m >= 0, n >= 0
+  claim weight(m + n) == weight(m) * weight(n)
+}
+
+internal proof fn weight_grows(m: Int, n: Int) {
+  require m <= n
+  claim weight(m) <= weight(n)
+}
+
+internal proof fn split_value(limbs: [u64], at: Int) {
+  require 0 <= at <= limbs.size
+  claim value(limbs) == value(limbs[..at]) + weight(at) * value(limbs[at..])
+  claim weight(limbs.size) == weight(at) * weight(limbs.size - at)
+  decreases limbs.size
+
+  weight_of_sum(at, limbs.size - at)
+  if at < limbs.size {
+    split_value(limbs[..limbs.size - 1], at)
+    prove limbs[..limbs.size - 1][..at] == limbs[..at]
+    prove limbs[..limbs.size - 1][at..] == limbs[at..][..limbs.size - at - 1]
+  }
+}
+
+internal proof fn zeros_have_no_value(limbs: [u64]) {
+  require every limb in limbs { limb == 0 }
+  claim value(limbs) == 0
+}
+
+internal proof fn trimmed_is_large(limbs: [u64]) {
+  require is_trimmed(limbs)
+  claim limbs.size == 0 or value(limbs) >= weight(limbs.size - 1)
+}
+
+// Returns the limbs without the zeros at their top.
+internal fn trimmed(limbs: [u64]) -> [u64] {
+  claim result.size <= limbs.size and result == limbs[..result.size]
+  claim is_trimmed(result) and value(result) == value(limbs)
+
+  var size = limbs.size
+  while size > 0 and limbs[size - 1] == 0 {
+    invariant value(limbs[..size]) == value(limbs)
+
+    size -= 1
+  }
+
+  limbs[..size]
+}
+
+internal fn is_less(left: [u64], right: [u64]) -> Bool {
+  claim result == (value(left) < value(right))
+
+  a = trimmed(left)
+  b = trimmed(right)
+  proof {
+    trimmed_is_large(a)
+    trimmed_is_large(b)
+    if a.size < b.size { weight_grows(a.size, b.size - 1) }
+    if b.size < a.size { weight_grows(b.size, a.size - 1) }
+  }
+
+  if a.size != b.size { return a.size < b.size }
+  for i in reverse 0..a.size {
+    invariant value(a) - value(b) == value(a[..i]) - value(b[..i])
+
+    if a[i] != b[i] { return a[i] < b[i] }
+  }
+
+  false
+}
+
+// Adds one limb to a number, and returns the carry.
+internal fn add_limb(edit total: [u64], limb: u64) -> u64 {
+  claim value(total) + result * weight(total.size) == value(old total) + limb
+
+  var carry = limb
+  for i in 0..total.size {
+    invariant value(total[..i]) + carry * weight(i) == value((old total)[..i]) + limb
+    invariant total[i..] == (old total)[i..]
+
+    if carry == 0 {
+      proof split_value(total, i)
+      proof split_value(old total, i)
+      return 0
+    }
+
+    total[i] +%= carry
+    carry = u64(total[i] < carry)
+  }
+
+  carry
+}
+
+// Subtracts one limb from a number, and returns the borrow.
+internal fn subtract_limb(edit total: [u64], limb: u64) -> u64 {
+  claim value(total) - result * weight(total.size) == value(old total) - limb
+
+  var borrow = limb
+  for i in 0..total.size {
+    invariant value(total[..i]) - borrow * weight(i) == value((old total)[..i]) - limb
+    invariant total[i..] == (old total)[i..]
+
+    if borrow == 0 {
+      proof split_value(total, i)
+      proof split_value(old total, i)
+      return 0
+    }
+
+    (total[i], borrow) = (total[i] -% borrow, u64(total[i] < borrow))
+  }
+
+  borrow
+}
+
+// Adds a number to one that's at least as long, and returns the carry.
+internal fn add(edit total: [u64], addend: [u64]) -> u64 {
+  require addend.size <= total.size
+  claim value(total) + result * weight(total.size) == value(old total) + value(addend)
+  claim result <= 1
+
+  var carry: u64 = 0
+  for i in 0..addend.size {
+    invariant value(total[..i]) + carry * weight(i) == value((old total)[..i]) + value(addend[..i])
+    invariant total[i..] == (old total)[i..] and carry <= 1
+
+    partial = total[i] +% addend[i]
+    sum = partial +% carry
+    total[i] = sum
+    carry = u64((partial < addend[i]) | (sum < partial))
+  }
+
+  carry = add_limb(edit total[addend.size..], carry)
+  proof split_value(total, addend.size)
+  proof split_value(old total, addend.size)
+  carry
+}
+
+// Subtracts a number from one that's at least as long, and returns the borrow.
+internal fn subtract(edit total: [u64], amount: [u64]) -> u64 {
+  require amount.size <= total.size
+  claim value(total) - result * weight(total.size) == value(old total) - value(amount)
+  claim result <= 1
+
+  var borrow: u64 = 0
+  for i in 0..amount.size {
+    invariant value(total[..i]) - borrow * weight(i) == value((old total)[..i]) - value(amount[..i])
+    invariant total[i..] == (old total)[i..] and borrow <= 1
+
+    before = total[i]
+    partial = before -% amount[i]
+    total[i] = partial -% borrow
+    borrow = u64((before < amount[i]) | (partial < borrow))
+  }
+
+  borrow = subtract_limb(edit total[amount.size..], borrow)
+  proof split_value(total, amount.size)
+  proof split_value(old total, amount.size)
+  borrow
+}
