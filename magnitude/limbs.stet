@@ -55,6 +55,35 @@ internal proof fn trimmed_is_large(limbs: [u64]) {
   claim limbs.size == 0 or value(limbs) >= weight(limbs.size - 1)
 }
 
+internal proof fn smaller_is_no_longer(smaller: [u64], larger: [u64]) {
+  require is_trimmed(smaller), value(smaller) <= value(larger)
+  claim smaller.size <= larger.size
+
+  trimmed_is_large(smaller)
+  if larger.size < smaller.size { weight_grows(larger.size, smaller.size - 1) }
+}
+
+internal proof fn trimmed_is_unique(a: [u64], b: [u64]) {
+  require is_trimmed(a), is_trimmed(b), value(a) == value(b)
+  claim a == b
+
+  smaller_is_no_longer(a, b)
+  smaller_is_no_longer(b, a)
+  limbs_are_unique(a, b)
+}
+
+proof fn limbs_are_unique(a: [u64], b: [u64]) {
+  require a.size == b.size, value(a) == value(b)
+  claim a == b
+  decreases a.size
+
+  if a.size > 0 {
+    top = a.size - 1
+    prove a[top] == b[top]
+    limbs_are_unique(a[..top], b[..top])
+  }
+}
+
 // Returns the limbs without the zeros at their top.
 internal fn trimmed(limbs: [u64]) -> [u64] {
   claim result.size <= limbs.size and result == limbs[..result.size]
