@@ -146,3 +146,9 @@ inline fn BigInt.add_signed(self, negative: Bool, magnitude: Natural) -> BigInt 
     with_sign(@negative, @magnitude.sub(magnitude))
   }
 }
+
+pub fn BigInt.mul(self, other: BigInt) -> BigInt {
+  claim result.value() == @value() * other.value()
+
+  with_sign(@negative != other.negative, @magnitude.mul(other.magnitude))
+}

@@ -51,3 +51,11 @@ test "numbers can be sorted, and used as keys" {
   expect numbers == [huge, BigInt(-4), BigInt(0), BigInt(3), huge.neg()]
   expect Set.of(numbers).has(huge.add(BigInt(3)).sub(huge))
 }
+
+test "products agree with the reference" (a: Sample, b: Sample) {
+  expect a.number().mul(b.number()) == from_reference(a.reference().mul(b.reference()))
+}
+
+test "a product of two Ints is exact" (a: Int, b: Int) {
+  expect BigInt(a).mul(BigInt(b)).to_i128() == i128(a) * b
+}

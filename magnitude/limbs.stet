@@ -209,3 +209,29 @@ internal fn subtract(edit total: [u64], amount: [u64]) -> u64 {
   proof split_value(old total, amount.size)
   borrow
 }
+
+// Returns the low and high limbs of a * b + c + d, which always fits in two.
+internal inline fn multiply_add(a: u64, b: u64, c: u64, d: u64) -> (u64, u64) {
+  claim result.0 + result.1 * (1 << 64) == a * b + c + d
+
+  partial = (a *% b) +% c
+  low = partial +% d
+  (low, a.mul_high(b) +% u64(partial < c) +% u64(low < d))
+}
+
+// Adds `number * factor` to `total`, and returns the limb that's carried out.
+internal fn add_product(edit total: [u64], number: [u64], factor: u64) -> u64 {
+  require total.size == number.size
+  claim value(total) + result * weight(total.size) == value(old total) + value(number) * factor
+
+  var carry: u64 = 0
+  for i in 0..number.size {
+    invariant value(total[..i]) + carry * weight(i)
+      == value((old total)[..i]) + value(number[..i]) * factor
+    invariant total[i..] == (old total)[i..]
+
+    (total[i], carry) = multiply_add(number[i], factor, total[i], carry)
+  }
+
+  carry
+}

@@ -1,6 +1,7 @@
 // Whole numbers that aren't negative, which are the magnitudes of BigInts.
 import u128 { U128 }
 import ./limbs { is_trimmed }
+import ./multiplication
 
 // A number below 2^128 is kept off the heap, since most totals and most products of two
 // coordinates are that small.
@@ -151,4 +152,14 @@ fn long_difference(larger: [u64], smaller: [u64]) -> Natural {
   var difference = copy larger
   _ = limbs.subtract(edit difference, smaller)
   Natural.from_limbs(difference)
+}
+
+pub inline fn Natural.mul(self, other: Natural) -> Natural {
+  claim result.value() == @value() * other.value()
+
+  if @to_u64() is some(a) and other.to_u64() is some(b) {
+    return Natural.from_u128(u128.mul_wide(a, b))
+  }
+
+  Natural.from_limbs(multiplication.product(@limbs(), other.limbs()))
 }
