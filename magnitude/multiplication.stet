@@ -1,12 +1,39 @@
-// Multiplies slices of limbs.
+// Multiplies slices of limbs, by the schoolbook method when one is short, and otherwise by
+// Karatsuba's.
 import ./limbs { value, weight }
+
+// Karatsuba's method is used when both operands have at least this many limbs.
+const karatsuba_threshold = 32
 
 internal fn product(a: [u64], b: [u64]) -> List<u64> {
   claim value(result) == value(a) * value(b)
 
+  (longer, shorter) = if a.size >= b.size { (a, b) } else { (b, a) }
   var out = List.filled(a.size + b.size, u64(0))
-  if a.size >= b.size { schoolbook(edit out, a, b) } else { schoolbook(edit out, b, a) }
+  if shorter.size < karatsuba_threshold {
+    schoolbook(edit out, longer, shorter)
+  } else {
+    var scratch = List.filled(4 * longer.size, u64(0))
+    multiply(edit out, longer, shorter, edit scratch)
+  }
+
   out
+}
+
+// Writes a * b to `out`. All the levels of the recursion share one scratch space.
+// allow(deep-input): Each level halves the longer operand.
+fn multiply(edit out: [u64], a: [u64], b: [u64], edit scratch: [u64]) {
+  require b.size <= a.size, out.size == a.size + b.size, scratch.size >= 4 * a.size
+  claim value(out) == value(a) * value(b)
+  decreases (a.size, 1)
+
+  if b.size < karatsuba_threshold {
+    schoolbook(edit out, a, b)
+  } else if b.size <= (a.size + 1) / 2 {
+    by_halves(edit out, a, b, edit scratch)
+  } else {
+    karatsuba(edit out, a, b, edit scratch)
+  }
 }
 
 // Writes a * b to `out`, a row for each limb of b. It's quickest if a is the longer.
@@ -24,4 +51,148 @@ fn schoolbook(edit out: [u64], a: [u64], b: [u64]) {
     out[end] = limbs.add_product(edit out[row..end], a, factor)
     proof limbs.split_value(out[..end], row)
   }
+}
+
+// Multiplies each half of a by all of b, which is too short to be split at the same place.
+fn by_halves(edit out: [u64], a: [u64], b: [u64], edit scratch: [u64]) {
+  require karatsuba_threshold <= b.size <= (a.size + 1) / 2
+  require out.size == a.size + b.size, scratch.size >= 4 * a.size
+  claim value(out) == value(a) * value(b)
+  decreases (a.size, 0)
+
+  // The high half is the longer one, and so is at least as long as b.
+  half = a.size / 2
+  multiply(edit out[half..], a[half..], b, edit scratch)
+  out[..half].fill(0)
+  proof {
+    limbs.zeros_have_no_value(out[..half])
+    limbs.split_value(out, half)
+    limbs.split_value(a, half)
+    product_fits(a, b)
+  }
+
+  size = half + b.size
+  if b.size <= half {
+    multiply(edit scratch[..size], a[..half], b, edit scratch[size..])
+  } else {
+    multiply(edit scratch[..size], b, a[..half], edit scratch[size..])
+  }
+
+  prove value(out) + value(scratch[..size]) == value(a) * value(b)
+  add_at(edit out, 0, scratch[..size])
+}
+
+// Splits each number into a low and a high half, and needs three products of halves in place of
+// four, because a0 * b1 + a1 * b0 == a0 * b0 + a1 * b1 - (a0 - a1) * (b0 - b1).
+fn karatsuba(edit out: [u64], a: [u64], b: [u64], edit scratch: [u64]) {
+  require karatsuba_threshold <= b.size <= a.size, b.size > (a.size + 1) / 2
+  require out.size == a.size + b.size, scratch.size >= 4 * a.size
+  claim value(out) == value(a) * value(b)
+  decreases (a.size, 0)
+
+  half = (a.size + 1) / 2
+  whole = 2 * half
+  (a0, a1, b0, b1) = (a[..half], a[half..], b[..half], b[half..])
+
+  // The differences are kept in `out` until their product is known.
+  a_is_negative = difference(edit out[..half], a0, a1)
+  b_is_negative = difference(edit out[half..whole], b0, b1)
+  multiply(edit scratch[..whole], out[..half], out[half..whole], edit scratch[whole..])
+  cross_is_negative = a_is_negative != b_is_negative
+  spec cross = (value(a0) - value(a1)) * (value(b0) - value(b1))
+  prove value(scratch[..whole]) == if cross_is_negative { -cross } else { cross }
+
+  multiply(edit out[..whole], a0, b0, edit scratch[whole..])
+  multiply(edit out[whole..], a1, b1, edit scratch[whole..])
+  proof {
+    karatsuba_identity(a, b, half)
+    product_fits(a, b)
+    limbs.split_value(out, whole)
+    prove value(out[..whole]) == value(a0) * value(b0)
+    prove value(out[whole..]) == value(a1) * value(b1)
+    prove value(scratch[..whole]) == if cross_is_negative { -cross } else { cross }
+    prove value(out) + weight(half) * (value(out[..whole]) + value(out[whole..]) - cross)
+      == value(a) * value(b)
+  }
+
+  add_middle(edit out, half, scratch[..whole], cross_is_negative, edit scratch[whole..2 * whole])
+}
+
+// Karatsuba's last step. `out` holds a0 * b0 and a1 * b1 side by side, and `cross` is the magnitude
+// of (a0 - a1) * (b0 - b1). This works out the middle term in `middle`, and adds it to `out`.
+fn add_middle(edit out: [u64], half: Size, cross: [u64], is_negative: Bool, edit middle: [u64]) {
+  spec signed_cross = if is_negative { -value(cross) } else { value(cross) }
+  spec term = value((old out)[..2 * half]) + value((old out)[2 * half..]) - signed_cross
+
+  require cross.size == 2 * half, middle.size == 2 * half, 3 * half <= out.size <= 4 * half
+  proved require term >= 0 and value(out) + weight(half) * term < weight(out.size)
+  claim value(out) == value(old out) + weight(half) * term
+
+  middle.copy_from(out[..2 * half])
+  var top = limbs.add(edit middle, out[2 * half..])
+  if is_negative {
+    top += limbs.add(edit middle, cross)
+  } else {
+    top -= limbs.subtract(edit middle, cross)
+  }
+
+  prove value(middle) + top * weight(2 * half) == term
+  proof limbs.weight_of_sum(half, 2 * half)
+  prove weight(half) * value(middle) + weight(3 * half) * top == weight(half) * term
+  add_at(edit out, half, middle)
+  prove value([top]) == top
+  if top > 0 { add_at(edit out, 3 * half, [top]) }
+}
+
+// Adds a part of a product to the rest, at a limb's position.
+fn add_at(edit out: [u64], at: Size, addend: [u64]) {
+  require at + addend.size <= out.size
+  proved require value(out) + weight(at) * value(addend) < weight(out.size)
+  claim value(out) == value(old out) + weight(at) * value(addend)
+
+  proof limbs.split_value(out, at)
+  _ = limbs.add(edit out[at..], addend)
+  proof limbs.split_value(out, at)
+}
+
+// Writes the magnitude of a - b to `out`, and returns whether a - b is negative.
+fn difference(edit out: [u64], a: [u64], b: [u64]) -> Bool {
+  require out.size == a.size, b.size <= a.size
+  claim value(out) == if result { value(b) - value(a) } else { value(a) - value(b) }
+
+  is_negative = limbs.is_less(a, b)
+  if is_negative {
+    out[..b.size].copy_from(b)
+    out[b.size..].fill(0)
+    proof limbs.zeros_have_no_value(out[b.size..])
+    proof limbs.split_value(out, b.size)
+    _ = limbs.subtract(edit out, a)
+  } else {
+    out.copy_from(a)
+    _ = limbs.subtract(edit out, b)
+  }
+
+  is_negative
+}
+
+proof fn product_fits(a: [u64], b: [u64]) {
+  claim 0 <= value(a) * value(b) < weight(a.size + b.size)
+
+  limbs.weight_of_sum(a.size, b.size)
+}
+
+proof fn karatsuba_identity(a: [u64], b: [u64], half: Int) {
+  require 0 <= half <= b.size <= a.size
+
+  spec a0 = value(a[..half])
+  spec a1 = value(a[half..])
+  spec b0 = value(b[..half])
+  spec b1 = value(b[half..])
+  spec middle = a0 * b0 + a1 * b1 - (a0 - a1) * (b0 - b1)
+  claim middle >= 0
+  claim value(a) * value(b) == a0 * b0 + weight(half) * middle + weight(2 * half) * (a1 * b1)
+
+  limbs.split_value(a, half)
+  limbs.split_value(b, half)
+  limbs.weight_of_sum(half, half)
 }
