@@ -4,8 +4,13 @@
 
 pub module
 
+part bits
+
 import u128
 import ./magnitude/natural { Natural }
+
+// A List holds at most 2^48 limbs, which have this many bits.
+const max_bits = 1 << 54
 
 // A whole number of any size. It works with `==`, and as the key of a Map or a Set.
 pub type BigInt { negative: Bool, magnitude: Natural }
@@ -15,12 +20,14 @@ pub type BigInt { negative: Bool, magnitude: Natural }
 BigInt is Equal
 
 // Why an operation has no answer.
-pub type Error = out_of_range
+pub type Error = out_of_range | too_large | negative_shift
 
 Error is Shown {
   fn text(self) -> LogLine {
     match self {
       :out_of_range => "the number doesn't fit in the type that was asked for"
+      :too_large => "the result would have more than 2^54 bits, which no memory can hold"
+      :negative_shift => "a shift's count or a bit's position can't be negative"
     }
   }
 }

@@ -45,6 +45,14 @@ internal proof fn split_value(limbs: [u64], at: Int) {
   }
 }
 
+// A loop that works down from the top sees the value of `limbs[at..]` grow by one limb at a time.
+internal proof fn lowest_limb(limbs: [u64], at: Int) {
+  require 0 <= at < limbs.size
+  claim value(limbs[at..]) == limbs[at] + (1 << 64) * value(limbs[at + 1..])
+
+  split_value(limbs[at..], 1)
+}
+
 internal proof fn zeros_have_no_value(limbs: [u64]) {
   require every limb in limbs { limb == 0 }
   claim value(limbs) == 0

@@ -2,6 +2,7 @@
 import u128 { U128 }
 import ./limbs { is_trimmed }
 import ./multiplication
+import ./shifts
 
 // A number below 2^128 is kept off the heap, since most totals and most products of two
 // coordinates are that small.
@@ -162,4 +163,24 @@ pub inline fn Natural.mul(self, other: Natural) -> Natural {
   }
 
   Natural.from_limbs(multiplication.product(@limbs(), other.limbs()))
+}
+
+pub fn Natural.bit_length(self) -> Size {
+  claim @value() < 1 << result and (result == 0 or 1 << (result - 1) <= @value())
+
+  shifts.bit_length(@limbs())
+}
+
+pub fn Natural.shl(self, count: Size) -> Natural {
+  claim result.value() == @value() * (1 << count)
+
+  Natural.from_limbs(shifts.left(@limbs(), count))
+}
+
+// Divides by 2^count, and rounds down.
+pub fn Natural.shr(self, count: Int) -> Natural {
+  require count >= 0
+  claim result.value() * (1 << count) <= @value() < (result.value() + 1) * (1 << count)
+
+  Natural.from_limbs(shifts.right(@limbs(), count))
 }

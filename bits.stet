@@ -1,0 +1,47 @@
+// Shifts and bit operations. They treat a negative number as two's complement, with endless ones in
+// front of it.
+part of bigint
+
+// The number of bits in the absolute value, which is 0 for zero.
+pub fn BigInt.bit_length(self) -> Size {
+  spec size = max(@value(), -@value())
+  claim size < 1 << result and (result == 0 or 1 << (result - 1) <= size)
+
+  @magnitude.bit_length()
+}
+
+// Multiplies by 2^count.
+pub fn BigInt.shl(self, count: Int) -> BigInt fails Error {
+  claim if count < 0 {
+    fails :negative_shift
+  } else if count > max_bits and @value() != 0 {
+    fails :too_large
+  } else {
+    succeeds and result.value() == @value() * (1 << count)
+  }
+
+  if count < 0 { fail :negative_shift }
+  if @is_zero() { return self }
+  if count > max_bits { fail :too_large }
+  with_sign(@negative, @magnitude.shl(count))
+}
+
+// Divides by 2^count and rounds toward negative infinity, so a negative number ends at -1.
+pub fn BigInt.shr(self, count: Int) -> BigInt fails Error {
+  claim if count < 0 {
+    fails :negative_shift
+  } else {
+    succeeds and result.value() * (1 << count) <= @value() < (result.value() + 1) * (1 << count)
+  }
+
+  if count < 0 { fail :negative_shift }
+  if not @negative { return with_sign(false, @magnitude.shr(count)) }
+  with_sign(false, @bit_not().magnitude.shr(count)).bit_not()
+}
+
+// Flips every bit, which gives -self - 1.
+pub fn BigInt.bit_not(self) -> BigInt {
+  claim result.value() == -@value() - 1
+
+  BigInt(-1).sub(self)
+}
