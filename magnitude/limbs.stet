@@ -243,3 +243,22 @@ internal fn add_product(edit total: [u64], number: [u64], factor: u64) -> u64 {
 
   carry
 }
+
+// Subtracts `number * factor` from `total`, and returns the limb that's borrowed.
+internal fn subtract_product(edit total: [u64], number: [u64], factor: u64) -> u64 {
+  require total.size == number.size
+  claim value(total) - result * weight(total.size) == value(old total) - value(number) * factor
+
+  var borrow: u64 = 0
+  for i in 0..number.size {
+    invariant value(total[..i]) - borrow * weight(i)
+      == value((old total)[..i]) - value(number[..i]) * factor
+    invariant total[i..] == (old total)[i..]
+
+    // Subtracting from a limb is adding to its complement, which makes for one chain of carries.
+    (low, high) = multiply_add(number[i], factor, ~total[i], borrow)
+    (total[i], borrow) = (~low, high)
+  }
+
+  borrow
+}

@@ -1,0 +1,178 @@
+// Divides slices of limbs by long division, which is Algorithm D in section 4.3.1 of Knuth's "The
+// Art of Computer Programming".
+import u128 { U128 }
+import ./limbs { is_trimmed, value, weight }
+import ./shifts
+
+// Returns the quotient and the remainder.
+internal fn divide(dividend: [u64], divisor: [u64]) -> (List<u64>, List<u64>) {
+  require 2 <= divisor.size <= dividend.size, divisor[divisor.size - 1] != 0
+  claim value(result.0) * value(divisor) + value(result.1) == value(dividend)
+  claim value(result.1) < value(divisor)
+
+  // Both are scaled up until the divisor's top bit is set, which keeps the estimates close.
+  scale = 64 - divisor[divisor.size - 1].bit_width()
+  scaled = shifts.left(divisor, scale)
+  var rest = shifts.left(dividend, scale)
+  proof limbs.trimmed_is_large(divisor)
+  proof scaling_leaves_room(dividend, divisor, scale, rest, scaled)
+  quotient = divide_scaled(edit rest, scaled[..divisor.size])
+  rest.truncate(divisor.size)
+  prove value(rest) == (value(dividend) - value(quotient) * value(divisor)) * (1 << scale)
+  shifts.right_in_place(edit rest, scale)
+  (quotient, rest)
+}
+
+// Divides a number in place by one limb, and returns the remainder.
+internal fn divide_by_limb(edit number: [u64], divisor: u64) -> u64 {
+  require divisor > 0
+  claim value(number) * divisor + result == value(old number) and result < divisor
+
+  var remainder: u64 = 0
+  for i in reverse 0..number.size {
+    invariant value(number[i..]) * divisor + remainder == value((old number)[i..])
+    invariant number[..i] == (old number)[..i] and remainder < divisor
+
+    (number[i], remainder) = remainder.div_wide(number[i], divisor)
+    proof limbs.lowest_limb(number, i)
+    proof limbs.lowest_limb(old number, i)
+  }
+
+  remainder
+}
+
+// Returns the quotient, and leaves the remainder in the first `divisor.size` limbs of `rest`.
+fn divide_scaled(edit rest: [u64], divisor: [u64]) -> List<u64> {
+  spec size = divisor.size
+  require 2 <= divisor.size <= rest.size
+  proved require value(rest[rest.size - size..]) < value(divisor)
+  claim value(result) * value(divisor) + value(rest[..size]) == value(old rest)
+  claim value(rest[..size]) < value(divisor)
+
+  var quotient = List.filled(rest.size - divisor.size, u64(0))
+  for at in reverse 0..quotient.size {
+    invariant value(quotient[at..]) * value(divisor) + value(rest[at..at + size])
+      == value((old rest)[at..])
+    invariant value(rest[at..at + size]) < value(divisor) and rest[..at] == (old rest)[..at]
+
+    end = at + divisor.size
+    top = rest[end]
+    proof limbs.lowest_limb(rest[..end + 1], at)
+    prove value(rest[at..end]) + top * weight(size)
+      == rest[at] + (1 << 64) * value(rest[at + 1..end + 1])
+    quotient[at] = quotient_limb(top, edit rest[at..end], divisor)
+    proof limbs.lowest_limb(quotient, at)
+    proof limbs.lowest_limb(old rest, at)
+  }
+
+  quotient
+}
+
+// One step of long division. It divides the number that's made of `top` and then `window`, whose
+// quotient fits in a limb, and leaves the remainder in `window`.
+fn quotient_limb(top: u64, edit window: [u64], divisor: [u64]) -> u64 {
+  spec whole = value(old window) + top * weight(divisor.size)
+  require divisor.size >= 2, window.size == divisor.size
+  proved require whole < value(divisor) * (1 << 64)
+  claim result * value(divisor) + value(window) == whole and value(window) < value(divisor)
+
+  var quotient = estimate(top, window, divisor)
+
+  // The estimate is seldom too high. When it is, the subtraction goes below zero.
+  var deficit = limbs.subtract_product(edit window, divisor, quotient) - top
+  while deficit > 0 {
+    invariant quotient * value(divisor) + value(window) - deficit * weight(divisor.size) == whole
+    invariant whole < (quotient + 1) * value(divisor)
+    decreases quotient
+
+    quotient -= 1
+    deficit -= limbs.add(edit window, divisor)
+  }
+
+  quotient
+}
+
+// Estimates a limb of the quotient from the three top limbs of the dividend and the two of the
+// divisor. It's never too low, and if the divisor's top bit is set, it's at most 1 too high.
+inline fn estimate(top: u64, window: [u64], divisor: [u64]) -> u64 {
+  spec whole = value(window) + top * weight(divisor.size)
+  require divisor.size >= 2, window.size == divisor.size
+  proved require whole < value(divisor) * (1 << 64)
+  claim whole < (result + 1) * value(divisor)
+
+  last = divisor.size - 1
+  if top >= divisor[last] { return u64.max_value() }
+  leading = U128 { high: divisor[last], low: divisor[last - 1] }
+  quotient = divide_three_by_two(top, window[last], window[last - 1], leading)
+  proof {
+    top_two_limbs(window)
+    top_two_limbs(divisor)
+    mul_monotonic(
+      top * (1 << 128) + window[last] * (1 << 64) + window[last - 1] + 1,
+      (quotient + 1) * leading.value(),
+      weight(last - 1),
+    )
+    mul_monotonic(leading.value() * weight(last - 1), value(divisor), quotient + 1)
+  }
+
+  quotient
+}
+
+inline fn divide_three_by_two(top: u64, middle: u64, low: u64, divisor: U128) -> u64 {
+  spec whole = top * (1 << 128) + middle * (1 << 64) + low
+  require top < divisor.high
+  claim whole < (result + 1) * divisor.value()
+
+  (first_guess, first_remainder) = top.div_wide(middle, divisor.high)
+  var quotient = first_guess, remainder = first_remainder
+  while U128 { high: remainder, low }.less(u128.mul_wide(quotient, divisor.low)) {
+    invariant quotient * divisor.high + remainder == top * (1 << 64) + middle
+    invariant whole < (quotient + 1) * divisor.value()
+    decreases quotient
+
+    quotient -= 1
+    remainder = remainder.checked_add(divisor.high) else break
+  }
+
+  quotient
+}
+
+proof fn top_two_limbs(number: [u64]) {
+  require number.size >= 2
+
+  spec below = number.size - 2
+  spec leading = number[below + 1] * (1 << 64) + number[below]
+  claim leading * weight(below) <= value(number) < (leading + 1) * weight(below)
+  claim weight(number.size) == (1 << 128) * weight(below)
+
+  prove value(number) == value(number[..below]) + leading * weight(below)
+}
+
+// The scaled divisor has no more limbs than before, and is more than the top of the scaled
+// dividend.
+proof fn scaling_leaves_room(
+  dividend: [u64],
+  divisor: [u64],
+  scale: Int,
+  rest: [u64],
+  scaled: [u64],
+) {
+  require 2 <= divisor.size <= dividend.size, is_trimmed(divisor), 0 <= scale < 64
+  require divisor[divisor.size - 1] < 1 << (64 - scale)
+  require rest.size == dividend.size + 1, value(rest) == value(dividend) * (1 << scale)
+  require scaled.size == divisor.size + 1, value(scaled) == value(divisor) * (1 << scale)
+  claim value(scaled[..divisor.size]) == value(scaled)
+  claim value(rest[rest.size - divisor.size..]) < value(scaled)
+
+  spec last = divisor.size - 1
+  shift_of_sum(scale, 64 - scale)
+  prove value(divisor) < (1 << (64 - scale)) * weight(last)
+  prove value(scaled) < weight(divisor.size)
+
+  spec at = rest.size - divisor.size
+  limbs.trimmed_is_large(divisor)
+  limbs.split_value(rest, at)
+  limbs.weight_of_sum(at, last)
+  prove value(rest[at..]) * weight(at) < weight(last) * (1 << scale) * weight(at)
+  prove value(rest[at..]) < weight(last) * (1 << scale)
+}
