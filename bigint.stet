@@ -4,7 +4,7 @@
 
 pub module
 
-part bits
+part bits, division
 
 import u128
 import ./magnitude/natural { Natural }
@@ -20,11 +20,12 @@ pub type BigInt { negative: Bool, magnitude: Natural }
 BigInt is Equal
 
 // Why an operation has no answer.
-pub type Error = out_of_range | too_large | negative_shift
+pub type Error = division_by_zero | out_of_range | too_large | negative_shift
 
 Error is Shown {
   fn text(self) -> LogLine {
     match self {
+      :division_by_zero => "can't divide by zero"
       :out_of_range => "the number doesn't fit in the type that was asked for"
       :too_large => "the result would have more than 2^54 bits, which no memory can hold"
       :negative_shift => "a shift's count or a bit's position can't be negative"

@@ -1,6 +1,7 @@
 // Whole numbers that aren't negative, which are the magnitudes of BigInts.
 import u128 { U128 }
 import ./limbs { is_trimmed }
+import ./long_division
 import ./multiplication
 import ./shifts
 
@@ -183,4 +184,31 @@ pub fn Natural.shr(self, count: Int) -> Natural {
   claim result.value() * (1 << count) <= @value() < (result.value() + 1) * (1 << count)
 
   Natural.from_limbs(shifts.right(@limbs(), count))
+}
+
+// Returns the quotient and the remainder.
+pub fn Natural.div_rem(self, divisor: Natural) -> (Natural, Natural) {
+  proved require divisor.value() > 0
+  claim result.0.value() * divisor.value() + result.1.value() == @value()
+  claim result.1.value() < divisor.value()
+
+  if @is_less(divisor) { return (Natural.from_u64(0), self) }
+  if divisor.to_u64() is some(limb) { return @div_rem_by_limb(limb) }
+  proof limbs.smaller_is_no_longer(divisor.limbs(), @limbs())
+  (quotient, remainder) = long_division.divide(@limbs(), divisor.limbs())
+  (Natural.from_limbs(quotient), Natural.from_limbs(remainder))
+}
+
+inline fn Natural.div_rem_by_limb(self, divisor: u64) -> (Natural, Natural) {
+  require divisor > 0
+  claim result.0.value() * divisor + result.1.value() == @value() and result.1.value() < divisor
+
+  if @to_u128() is some(n) {
+    (low, remainder) = (n.high % divisor).div_wide(n.low, divisor)
+    return (Natural.from_u128(U128 { high: n.high / divisor, low }), Natural.from_u64(remainder))
+  }
+
+  var quotient = copy @limbs()
+  remainder = long_division.divide_by_limb(edit quotient, divisor)
+  (Natural.from_limbs(quotient), Natural.from_u64(remainder))
 }
