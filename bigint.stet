@@ -4,9 +4,10 @@
 
 pub module
 
-part bits, division
+part bits, division, powers
 
 import u128
+import ./magnitude/exponentiation
 import ./magnitude/natural { Natural }
 
 // A List holds at most 2^48 limbs, which have this many bits.
@@ -20,7 +21,7 @@ pub type BigInt { negative: Bool, magnitude: Natural }
 BigInt is Equal
 
 // Why an operation has no answer.
-pub type Error = division_by_zero | out_of_range | too_large | negative_shift
+pub type Error = division_by_zero | out_of_range | too_large | negative_shift | negative_exponent
 
 Error is Shown {
   fn text(self) -> LogLine {
@@ -29,6 +30,7 @@ Error is Shown {
       :out_of_range => "the number doesn't fit in the type that was asked for"
       :too_large => "the result would have more than 2^54 bits, which no memory can hold"
       :negative_shift => "a shift's count or a bit's position can't be negative"
+      :negative_exponent => "an exponent can't be negative"
     }
   }
 }

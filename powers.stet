@@ -1,0 +1,68 @@
+// Powers and roots.
+part of bigint
+
+// Raises this to a power. Any number to the power 0 is 1, even 0.
+pub fn BigInt.pow(self, exponent: Int) -> BigInt fails Error {
+  claim if exponent < 0 {
+    fails :negative_exponent
+  } else if (@bit_length() - 1) * exponent > max_bits {
+    fails :too_large
+  } else {
+    succeeds and result.value() == @value().power(exponent)
+  }
+
+  if exponent < 0 { fail :negative_exponent }
+  if i128(@bit_length() - 1) * exponent > max_bits { fail :too_large }
+  proof power_of_negative(@magnitude.value(), exponent)
+  with_sign(@negative and exponent % 2 == 1, exponentiation.pow(@magnitude, exponent))
+}
+
+// Returns the Euclidean remainder of a power, without working out the whole power. So the result is
+// never negative, and the modulus's sign makes no difference.
+pub fn BigInt.pow_mod(self, exponent: BigInt, modulus: BigInt) -> BigInt fails Error {
+  spec size = max(modulus.value(), -modulus.value())
+  claim if size == 0 {
+    fails :division_by_zero
+  } else if exponent.value() < 0 {
+    fails :negative_exponent
+  } else {
+    succeeds
+      and 0 <= result.value() < size
+      and (@value().power(exponent.value()) - result.value()) % size == 0
+  }
+
+  reduced = @div_rem_euclidean(modulus)
+  base = reduced.remainder
+  if exponent.negative { fail :negative_exponent }
+  spec times = if modulus.negative { -reduced.quotient.value() } else { reduced.quotient.value() }
+  proof same_remainder(@value(), base.value(), size, times, exponent.value())
+  with_sign(false, exponentiation.pow_mod(base.magnitude, exponent.magnitude, modulus.magnitude))
+}
+
+proof fn power_of_negative(base: Int, exponent: Int) {
+  require exponent >= 0
+  claim (-base).power(exponent)
+    == if exponent % 2 == 0 { base.power(exponent) } else { -base.power(exponent) }
+}
+
+// How many times `modulus` goes into the difference between two powers, if it goes `times` times
+// into the difference between their bases.
+spec fn gap(a: Int, b: Int, modulus: Int, times: Int, exponent: Int) -> Int {
+  claim if a == b + times * modulus { a.power(exponent) == b.power(exponent) + result * modulus }
+
+  if exponent <= 0 {
+    0
+  } else {
+    a * gap(a, b, modulus, times, exponent - 1) + times * b.power(exponent - 1)
+  }
+}
+
+proof fn same_remainder(a: Int, b: Int, modulus: Int, times: Int, exponent: Int) {
+  require modulus > 0, b >= 0, a == b + times * modulus
+  claim (a.power(exponent) - b.power(exponent) % modulus) % modulus == 0
+  claim 0 <= b.power(exponent) % modulus < modulus
+
+  power_grows_with_base(0, b, exponent)
+  prove a.power(exponent) - b.power(exponent) % modulus
+    == (gap(a, b, modulus, times, exponent) + b.power(exponent) / modulus) * modulus
+}
