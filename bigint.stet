@@ -9,6 +9,7 @@ part bits, division, powers
 import u128
 import ./magnitude/exponentiation
 import ./magnitude/natural { Natural }
+import ./magnitude/roots
 
 // A List holds at most 2^48 limbs, which have this many bits.
 const max_bits = 1 << 54
@@ -21,7 +22,14 @@ pub type BigInt { negative: Bool, magnitude: Natural }
 BigInt is Equal
 
 // Why an operation has no answer.
-pub type Error = division_by_zero | out_of_range | too_large | negative_shift | negative_exponent
+pub type Error =
+  | division_by_zero
+  | out_of_range
+  | too_large
+  | negative_shift
+  | negative_exponent
+  | invalid_degree
+  | even_root_of_negative
 
 Error is Shown {
   fn text(self) -> LogLine {
@@ -31,6 +39,8 @@ Error is Shown {
       :too_large => "the result would have more than 2^54 bits, which no memory can hold"
       :negative_shift => "a shift's count or a bit's position can't be negative"
       :negative_exponent => "an exponent can't be negative"
+      :invalid_degree => "a root's degree has to be at least 1"
+      :even_root_of_negative => "a negative number has no root of an even degree"
     }
   }
 }

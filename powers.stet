@@ -39,6 +39,43 @@ pub fn BigInt.pow_mod(self, exponent: BigInt, modulus: BigInt) -> BigInt fails E
   with_sign(false, exponentiation.pow_mod(base.magnitude, exponent.magnitude, modulus.magnitude))
 }
 
+// Returns the root of this degree, rounded toward zero. So the cube root of -26 is -2.
+pub fn BigInt.root(self, degree: Int) -> BigInt fails Error {
+  claim if degree < 1 {
+    fails :invalid_degree
+  } else if @value() >= 0 {
+    succeeds
+      and result.value() >= 0
+      and result.value().power(degree) <= @value() < (result.value() + 1).power(degree)
+  } else if degree % 2 == 1 {
+    succeeds
+      and result.value() <= 0
+      and (result.value() - 1).power(degree) < @value() <= result.value().power(degree)
+  } else {
+    fails :even_root_of_negative
+  }
+
+  if degree < 1 { fail :invalid_degree }
+  if @negative and degree % 2 == 0 { fail :even_root_of_negative }
+  magnitude = roots.root(@magnitude, degree)
+  proof power_of_negative(magnitude.value(), degree)
+  proof power_of_negative(magnitude.value() + 1, degree)
+  with_sign(@negative, magnitude)
+}
+
+// Returns the square root, rounded down.
+pub fn BigInt.sqrt(self) -> BigInt fails Error {
+  claim if @value() < 0 {
+    fails :even_root_of_negative
+  } else {
+    succeeds
+      and result.value() >= 0
+      and result.value().power(2) <= @value() < (result.value() + 1).power(2)
+  }
+
+  @root(2)
+}
+
 proof fn power_of_negative(base: Int, exponent: Int) {
   require exponent >= 0
   claim (-base).power(exponent)

@@ -47,3 +47,44 @@ test "Fermat's little theorem holds for the prime 2^521 - 1" {
 }
 
 test "everything is 0 modulo 1" { expect BigInt(5).pow_mod(BigInt(0), BigInt(1)) == BigInt(0) }
+
+fn small_root(n: Int, degree: Int) -> Int { BigInt(n).root(degree).to_int() }
+
+test small_root {
+  0, 2                => 0
+  24, 2               => 4
+  25, 2               => 5
+  26, 3               => 2
+  -26, 3              => -2
+  -27, 3              => -3
+  -28, 3              => -3
+  -9, 1               => -9
+  9, Int.max_value()  => 1
+  -9, Int.max_value() => -1
+}
+
+test "a root that has no answer fails" {
+  expect BigInt(-1).sqrt() fails :even_root_of_negative
+  expect BigInt(-16).root(4) fails :even_root_of_negative
+  expect BigInt(8).root(each(0, -3, Int.min_value())) fails :invalid_degree
+}
+
+test "square roots agree with the reference" (sample: Sample) {
+  expect sample.number().abs().sqrt()
+    == from_reference(sample.reference().magnitude.sqrt().to_integer())
+}
+
+test "a root steps up exactly at each perfect power" (sample: Sample, extra: u8) {
+  (one, degree) = (BigInt(1), 2 + extra % 12)
+  root = sample.number().abs().add(one)
+  power = root.pow(degree)
+  expect power.sub(one).root(degree) == root.sub(one)
+  expect power.root(degree) == root
+  expect power.add(one).root(degree) == root
+}
+
+test "a root of a high degree is found quickly" {
+  power = BigInt(1000).pow(3001)
+  expect power.root(3001) == BigInt(1000)
+  expect power.sub(BigInt(1)).neg().root(3001) == BigInt(-999)
+}

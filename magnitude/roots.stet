@@ -1,0 +1,95 @@
+// Finds integer roots by Newton's method.
+import ./exponentiation
+import ./natural { Natural }
+
+// Returns the root, rounded down. It first finds the root of the number's top bits, which is close
+// enough that only a few of Newton's steps are needed at the full size.
+// allow(deep-input): Levels about halve the root's bits, apart from the last 70 or fewer.
+pub fn root(n: Natural, degree: Int) -> Natural {
+  require degree >= 1
+  claim result.value().power(degree) <= n.value() < (result.value() + 1).power(degree)
+  claim terminates
+  decreases n.value()
+
+  if degree == 1 or n.is_zero() { return n }
+  if degree == 2 and n.to_u64() is some(small) { return Natural.from_u64(small.isqrt()) }
+
+  one = Natural.from_u64(1)
+  bits = n.bit_length()
+  if bits <= degree {
+    proof power_grows_with_exponent(2, bits, degree)
+    proof shift_is_power(bits)
+    proof power_of_one(degree)
+    return one
+  }
+
+  // Newton's method crawls until its guess is right to about one part in `degree`. So the bits up
+  // to there are found one at a time.
+  new_bits = max(1, (bits / degree - u64(degree).bit_width()) / 2)
+  top = n.shr(new_bits * degree)
+  top_root = root(top, degree)
+  proof scaled_root_is_above(n.value(), top.value(), top_root.value() + 1, new_bits, degree)
+  descend(n, degree, top_root.add(one).shl(new_bits).sub(one))
+}
+
+// Takes Newton's steps down to the root, from a guess that isn't below it.
+fn descend(n: Natural, degree: Int, take start: Natural) -> Natural {
+  require degree >= 2
+  proved require 0 < n.value() < (start.value() + 1).power(degree)
+  claim result.value().power(degree) <= n.value() < (result.value() + 1).power(degree)
+
+  var guess = start
+  loop {
+    invariant n.value() < (guess.value() + 1).power(degree)
+    decreases guess.value()
+
+    proof power_of_one(degree)
+    quotient = n.div_rem(exponentiation.pow(guess, degree - 1)).0
+    if not quotient.is_less(guess) { return guess }
+
+    sum = guess.mul(Natural.from_u64(u64(degree - 1))).add(quotient)
+    next = sum.div_rem(Natural.from_u64(u64(degree))).0
+    prove next.value() < guess.value()
+    prove (degree - 1) * guess.value() + quotient.value() < degree * (next.value() + 1)
+    proof step_stays_above(n.value(), degree, guess.value(), quotient.value(), next.value() + 1)
+    guess = next
+  }
+}
+
+proof fn power_of_one(n: Int) { claim Int(1).power(n) == 1 }
+
+proof fn scaled_root_is_above(n: Int, top: Int, bound: Int, bits: Int, degree: Int) {
+  require bits >= 0, degree >= 0
+  require n < (top + 1) * (1 << (bits * degree)), top < bound.power(degree)
+  claim n < (bound * (1 << bits)).power(degree)
+
+  shift_is_power(bits)
+  shift_is_power(bits * degree)
+  power_of_power(2, bits, degree)
+  power_of_product(bound, 1 << bits, degree)
+}
+
+// The curve y^k lies above its tangent at x, which is why Newton's steps never pass the root.
+proof fn above_tangent(x: Int, y: Int, k: Int) {
+  require x >= 1, y >= 0, k >= 1
+  claim y.power(k) >= (k * y - (k - 1) * x) * x.power(k - 1)
+  decreases k
+
+  if k > 1 {
+    above_tangent(x, y, k - 1)
+    spec p = x.power(k - 2)
+    mul_monotonic(((k - 1) * y - (k - 2) * x) * p, y.power(k - 1), y)
+    prove (x - y) * (x - y) >= 0
+    mul_nonnegative((x - y) * (x - y), (k - 1) * p)
+  }
+}
+
+proof fn step_stays_above(n: Int, degree: Int, guess: Int, quotient: Int, bound: Int) {
+  require degree >= 1, guess >= 1, bound >= 0
+  require n < (quotient + 1) * guess.power(degree - 1)
+  require (degree - 1) * guess + quotient < degree * bound
+  claim n < bound.power(degree)
+
+  above_tangent(guess, bound, degree)
+  mul_monotonic(quotient + 1, degree * bound - (degree - 1) * guess, guess.power(degree - 1))
+}
