@@ -4,9 +4,10 @@
 
 pub module
 
-part bits, division, powers
+part bits, division, powers, text
 
 import u128
+import ./magnitude/digits
 import ./magnitude/exponentiation
 import ./magnitude/natural { Natural }
 import ./magnitude/roots
@@ -30,6 +31,9 @@ pub type Error =
   | negative_exponent
   | invalid_degree
   | even_root_of_negative
+  | invalid_radix
+  | no_digits
+  | invalid_digit(Size)  // This is the offset of the first bad byte in the text.
 
 Error is Shown {
   fn text(self) -> LogLine {
@@ -41,6 +45,9 @@ Error is Shown {
       :negative_exponent => "an exponent can't be negative"
       :invalid_degree => "a root's degree has to be at least 1"
       :even_root_of_negative => "a negative number has no root of an even degree"
+      :invalid_radix => "a radix has to be from 2 to 36"
+      :no_digits => "the text has no digits"
+      :invalid_digit(at) => "the text has something other than a digit at offset {at}"
     }
   }
 }

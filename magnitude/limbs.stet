@@ -262,3 +262,18 @@ internal fn subtract_product(edit total: [u64], number: [u64], factor: u64) -> u
 
   borrow
 }
+
+// Replaces a number with `number * factor + addend`, and returns the limb that's carried out.
+internal fn scale_and_add(edit number: [u64], factor: u64, addend: u64) -> u64 {
+  claim value(number) + result * weight(number.size) == value(old number) * factor + addend
+
+  var carry = addend
+  for i in 0..number.size {
+    invariant value(number[..i]) + carry * weight(i) == value((old number)[..i]) * factor + addend
+    invariant number[i..] == (old number)[i..]
+
+    (number[i], carry) = multiply_add(number[i], factor, carry, 0)
+  }
+
+  carry
+}

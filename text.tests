@@ -1,0 +1,35 @@
+import random
+
+fn small(text: Str, radix: Int) -> Int { BigInt.parse(text, radix).to_int() }
+
+test small {
+  "0", 10                                => 0
+  "-0", 10                               => 0
+  "+42", 10                              => 42
+  "-0000000000000000000000000000042", 10 => -42
+  "-101", 2                              => -5
+  "fF", 16                               => 255
+  "Zz", 36                               => 1295
+}
+
+test "text that isn't a number is refused, with the place of the first bad byte" {
+  expect BigInt.parse(each("", "-", "+")) fails :no_digits
+  expect BigInt.parse(each(" 1", "é", "a")) fails :invalid_digit(0)
+  expect BigInt.parse(each("--1", "+-1", "1 ", "1_000", "1.0", "0x1f")) fails :invalid_digit(1)
+  expect BigInt.parse("-102", 2) fails :invalid_digit(3)
+  expect BigInt.parse("0", each(-2, 0, 1, 37)) fails :invalid_radix
+}
+
+// The sizes are on each side of where a number is cut once, twice and three times.
+test "parsing agrees with adding one digit at a time" {
+  radix = each(2, 3, 8, 10, 16, 36)
+  size = each(19, 20, 39, 600, 601, 1200, 1201, 2403)
+  var rng = random.new(size), text = "", expected = BigInt(0)
+  for _ in 0..size {
+    digit = rng.below(radix)
+    text.add(digit.to_radix(radix))
+    expected = expected.mul(BigInt(radix)).add(BigInt(digit))
+  }
+
+  expect BigInt.parse(text, radix) == expected
+}
