@@ -27,3 +27,10 @@ pub fn obeys_the_laws_of_multiplication(a: BigInt, b: BigInt, c: BigInt) -> Bool
     and same(a.mul(BigInt(1)), a)
     and same(a.mul(b.add(c)), a.mul(b).add(a.mul(c)))
 }
+
+pub fn reads_back_from_text(n: BigInt, radix: Int) -> Bool {
+  require 2 <= radix <= 36
+  claim succeeds and result
+
+  same(BigInt.parse(n.to_radix(radix), radix), n) and same(BigInt.parse("{n}"), n)
+}

@@ -35,3 +35,41 @@ pub fn BigInt.parse(text: Str, radix: Int = 10) -> BigInt fails Error {
   if digits.find_invalid(rest, radix) is some(at) { fail :invalid_digit(start + at) }
   with_sign(negative, digits.parse(rest, radix))
 }
+
+// Writes the number in a radix from 2 to 36, with lower-case letters, no prefix, and a - in front
+// if it's negative. For decimal, "{n}" does the same.
+pub fn BigInt.to_radix(self, radix: Int) -> Text fails Error {
+  claim if 2 <= radix <= 36 {
+    succeeds and is_numeral(result.bytes, radix) and numeral_value(result.bytes, radix) == @value()
+  } else {
+    fails :invalid_radix
+  }
+
+  if not (2 <= radix <= 36) { fail :invalid_radix }
+  @numeral(radix)
+}
+
+BigInt is Shown {
+  fn text(self) -> Text {
+    claim is_numeral(result.bytes, 10) and numeral_value(result.bytes, 10) == @value()
+
+    @numeral(10)
+  }
+}
+
+// Formats such as JSON write a BigInt as its decimal text, so that no reader rounds it.
+pub BigInt is FromText {
+  fn read(text: Str) -> BigInt? {
+    BigInt.parse(text) catch _ { none }
+  }
+}
+
+fn BigInt.numeral(self, radix: digits.Radix) -> Text {
+  claim is_numeral(result.bytes, radix) and numeral_value(result.bytes, radix) == @value()
+
+  var bytes = digits.format(@magnitude, radix)
+  spec magnitude = bytes
+  if @negative { bytes.insert(0, '-') }
+  prove unsigned(bytes) == magnitude
+  bytes.into_text() else panic("digits are ASCII")
+}

@@ -1,4 +1,6 @@
+import json
 import random
+import ./samples
 
 fn small(text: Str, radix: Int) -> Int { BigInt.parse(text, radix).to_int() }
 
@@ -32,4 +34,40 @@ test "parsing agrees with adding one digit at a time" {
   }
 
   expect BigInt.parse(text, radix) == expected
+}
+
+test "a machine integer prints as it does by itself" (n: i128, m: Int, radix: digits.Radix) {
+  expect "{BigInt(n)}" == "{n}"
+  expect BigInt(m).to_radix(radix) == m.to_radix(radix)
+}
+
+test "printing agrees with the reference, and reads back" (
+  size: u8,
+  seed: Int,
+  radix: digits.Radix,
+) {
+  sample = samples.of_size(size, seed)
+  text = sample.number().to_radix(radix)
+  expect text == sample.reference().to_radix(radix)
+  expect BigInt.parse(text, radix) == sample.number()
+}
+
+test "zeros are kept on both sides of a cut" {
+  size = each(1, 19, 38, 599, 600, 1201, 2500)
+  power = BigInt(10).pow(size)
+  expect "{power}" == "1{"0".repeat(size)}"
+  expect "{power.sub(BigInt(1))}" == "9".repeat(size)
+  expect "{power.add(BigInt(1)).neg()}" == "-1{"0".repeat(size - 1)}1"
+}
+
+test "printing needs a radix from 2 to 36" {
+  expect BigInt(5).to_radix(each(-2, 0, 1, 37)) fails :invalid_radix
+}
+
+data Account is json.Json { balance: BigInt }
+
+test "JSON holds a number as its text" {
+  account = Account { balance: BigInt(-10).pow(41) }
+  expect json.encode(account) == `{"balance":"-100000000000000000000000000000000000000000"}`
+  expect json.decode<Account>(json.encode(account)) == account
 }

@@ -4,6 +4,7 @@
 // or divisions.
 import ./exponentiation
 import ./limbs
+import ./long_division
 import ./natural { Natural }
 
 pub type Radix = Int where 2 <= it <= 36
@@ -162,4 +163,147 @@ fn append_digits(edit number: List<u64>, scale: u64, gathered: u64) {
 
   carry = limbs.scale_and_add(edit number, scale, gathered)
   if carry > 0 { number.push(carry) }
+}
+
+// Returns the digits in lower case, with no zeros in front unless the number is 0.
+pub fn format(n: Natural, radix: Radix) -> List<u8> {
+  claim spelled(result, radix) == n.value() and are_digits(result, radix)
+  claim result.size == 1 or (result.size > 1 and result[0] != '0')
+
+  group = Group.of(radix)
+  var out = List.filled(group.digits_for(n, radix), u8('0'))
+  write_with(plan_cuts(out.size, radix), edit out, n, radix, group)
+
+  var zeros = 0
+  while zeros < out.size - 1 and out[zeros] == '0' {
+    invariant spelled(out[..zeros], radix) == 0
+
+    zeros += 1
+  }
+
+  proof split_digits(out, zeros, radix)
+  out.remove_range(0, zeros)
+  out
+}
+
+// As many digits as fit in a limb, and the radix to that power.
+type Group { size: Size, scale: u64 }
+
+spec fn Group.is_for(self, radix: Int) -> Bool {
+  @size >= 1 and @scale == radix.power(@size) and @scale >= 2
+}
+
+fn Group.of(radix: Radix) -> Group {
+  claim result.is_for(radix)
+
+  var size = 1, scale = u64(radix)
+  while scale.checked_mul(u64(radix)) is some(next) {
+    invariant size >= 1 and scale == radix.power(size) and scale >= 2
+    decreases u64.max_value() - scale
+
+    (size, scale) = (size + 1, next)
+  }
+
+  Group { size, scale }
+}
+
+// Returns a number of digits that's enough for n, and not many more.
+fn Group.digits_for(self, n: Natural, radix: Radix) -> Size {
+  proved require @is_for(radix)
+  claim result >= 1 and n.value() < radix.power(result)
+
+  group_bits = Natural.from_u64(@scale).bit_length() - 1
+  bits = n.bit_length()
+  groups = bits / group_bits + 1
+  proof {
+    shift_is_power(bits)
+    shift_is_power(group_bits)
+    power_grows_with_exponent(2, bits, group_bits * groups)
+    power_of_power(2, group_bits, groups)
+    power_grows_with_base(1 << group_bits, @scale, groups)
+    power_of_power(radix, @size, groups)
+  }
+
+  @size * groups
+}
+
+// Fills `out` with the number's digits, and with zeros in front of them.
+// allow(deep-input): Each level uses up a cut, and there are fewer than 64.
+fn write_with(cuts: [Cut], edit out: [u8], n: Natural, radix: Radix, group: Group) {
+  proved require are_right(cuts, radix) and group.is_for(radix)
+  proved require n.value() < radix.power(out.size)
+  claim spelled(out, radix) == n.value() and are_digits(out, radix)
+  decreases cuts.size
+
+  cut = cuts.last() else return write_run(edit out, n, radix, group)
+  finer = cuts[..cuts.size - 1]
+  if out.size <= cut.low_size { return write_with(finer, edit out, n, radix, group) }
+
+  at = out.size - cut.low_size
+  (high, low) = cut.scale.divide(n)
+  proof power_of_sum(radix, at, cut.low_size)
+  write_with(finer, edit out[..at], high, radix, group)
+  write_with(finer, edit out[at..], low, radix, group)
+  proof split_digits(out, at, radix)
+}
+
+fn Scale.divide(self, n: Natural) -> (Natural, Natural) {
+  proved require @value() > 0
+  claim result.0.value() * @value() + result.1.value() == n.value() and result.1.value() < @value()
+
+  match self {
+    :shift(bits) => {
+      high = n.shr(bits)
+      (high, n.sub(high.shl(bits)))
+    }
+    :factor(factor) => n.div_rem(factor)
+  }
+}
+
+// Divides off a group of digits in each pass over the number.
+fn write_run(edit out: [u8], n: Natural, radix: Radix, group: Group) {
+  proved require group.is_for(radix) and n.value() < radix.power(out.size)
+  claim spelled(out, radix) == n.value() and are_digits(out, radix)
+
+  var rest = copy n.limbs(), end = out.size
+  while end > 0 {
+    invariant end <= out.size
+      and are_digits(out[end..], radix)
+      and limbs.value(rest) < radix.power(end)
+    invariant limbs.value(rest) * radix.power(out.size - end) + spelled(out[end..], radix)
+      == n.value()
+    decreases end
+
+    start = max(0, end - group.size)
+    spec before = limbs.value(rest)
+    lowest = long_division.divide_by_limb(edit rest, group.scale)
+    rest.truncate(limbs.trimmed(rest).size)
+    proof power_grows_with_exponent(radix, end - start, group.size)
+    proof power_of_sum(radix, start, end - start)
+    prove start > 0 or limbs.value(rest) == 0
+    prove before == limbs.value(rest) * radix.power(end - start) + lowest
+    write_limb(edit out[start..end], lowest, radix)
+    proof split_digits(out[start..], end - start, radix)
+    proof power_of_sum(radix, end - start, out.size - end)
+    prove out[start..][..end - start] == out[start..end]
+      and out[start..][end - start..] == out[end..]
+    end = start
+  }
+}
+
+fn write_limb(edit out: [u8], limb: u64, radix: Radix) {
+  proved require limb < radix.power(out.size)
+  claim spelled(out, radix) == limb and are_digits(out, radix)
+
+  var rest = limb
+  for at in reverse 0..out.size {
+    invariant rest * radix.power(out.size - at) + spelled(out[at..], radix) == limb
+    invariant rest < radix.power(at) and are_digits(out[at..], radix)
+
+    digit = u8(rest % u64(radix))
+    out[at] = if digit < 10 { '0' + digit } else { 'a' + (digit - 10) }
+    rest /= u64(radix)
+    proof split_digits(out[at..], 1, radix)
+    prove spelled(out[at..][..1], radix) == digit and out[at..][1..] == out[at + 1..]
+  }
 }
