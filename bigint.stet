@@ -7,6 +7,7 @@ pub module
 part bits, division, powers, text
 
 import u128
+import ./magnitude/bitwise { Pattern, Position }
 import ./magnitude/digits
 import ./magnitude/exponentiation
 import ./magnitude/natural { Natural }

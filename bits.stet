@@ -42,6 +42,55 @@ pub fn BigInt.shr(self, count: Int) -> BigInt fails Error {
 // Flips every bit, which gives -self - 1.
 pub fn BigInt.bit_not(self) -> BigInt {
   claim result.value() == -@value() - 1
+  claim every i: Position { result.word(i) == ~@word(i) } by {
+    bitwise.flipping_negates(@value(), i)
+  }
 
   BigInt(-1).sub(self)
+}
+
+pub fn BigInt.bit_and(self, other: BigInt) -> BigInt {
+  claim every i: Position { result.word(i) == @word(i) & other.word(i) }
+
+  from_pattern(bitwise.combine(:bit_and, @pattern(), other.pattern()))
+}
+
+pub fn BigInt.bit_or(self, other: BigInt) -> BigInt {
+  claim every i: Position { result.word(i) == @word(i) | other.word(i) }
+
+  from_pattern(bitwise.combine(:bit_or, @pattern(), other.pattern()))
+}
+
+pub fn BigInt.bit_xor(self, other: BigInt) -> BigInt {
+  claim every i: Position { result.word(i) == @word(i) ^ other.word(i) }
+
+  from_pattern(bitwise.combine(:bit_xor, @pattern(), other.pattern()))
+}
+
+// Returns whether the bit that's worth 2^position is set.
+pub fn BigInt.has_bit(self, position: Int) -> Bool fails Error {
+  claim if position < 0 {
+    fails :negative_shift
+  } else {
+    succeeds and result == ((@word(position / 64) >> (position % 64)) & 1 == 1)
+  }
+
+  if position < 0 { fail :negative_shift }
+  (bitwise.word_at(@negative, @magnitude.limbs(), position / 64) >> (position % 64)) & 1 == 1
+}
+
+// The 64 bits at this position in the two's complement form, counting words from the lowest.
+pub spec fn BigInt.word(self, position: Int) -> u64 { bitwise.word(@value(), position) }
+
+fn BigInt.pattern(self) -> Pattern {
+  claim result.value() == @value()
+
+  Pattern { is_flipped: @negative, bits: if @negative { @bit_not().magnitude } else { @magnitude } }
+}
+
+fn from_pattern(take pattern: Pattern) -> BigInt {
+  claim result.value() == pattern.value()
+
+  unflipped = with_sign(false, pattern.bits)
+  if pattern.is_flipped { unflipped.bit_not() } else { unflipped }
 }

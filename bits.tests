@@ -22,3 +22,34 @@ test "a shift that has no answer fails" {
   expect BigInt(1).shl(Int.max_value()) fails :too_large
   expect BigInt(0).shl(Int.max_value()) == BigInt(0)
 }
+
+test "bit operations agree with the machine's" (a: i128, b: i128, position: u8) {
+  expect BigInt(a).bit_and(BigInt(b)).to_i128() == a & b
+  expect BigInt(a).bit_or(BigInt(b)).to_i128() == a | b
+  expect BigInt(a).bit_xor(BigInt(b)).to_i128() == a ^ b
+  expect BigInt(a).bit_not().to_i128() == ~a
+  expect BigInt(a).has_bit(position) == ((a >> min(position, 127)) & 1 == 1)
+}
+
+test "bit operations agree with the reference" (a: Sample, b: Sample) {
+  expect a.number().bit_and(b.number()) == from_reference(a.reference().bit_and(b.reference()))
+  expect a.number().bit_or(b.number()) == from_reference(a.reference().bit_or(b.reference()))
+  expect a.number().bit_xor(b.number()) == from_reference(a.reference().bit_xor(b.reference()))
+  expect a.number().bit_not() == from_reference(a.reference().bit_not())
+}
+
+test "a bit is set when shifting it down gives an odd number" (sample: Sample, position: u8) {
+  lowest = sample.number().shr(position).div_rem_euclidean(BigInt(2)).remainder
+  expect sample.number().has_bit(position) == (lowest == BigInt(1))
+}
+
+test "an AND of negative numbers can need one more limb than either" {
+  power = BigInt(1).shl(each(64, 128, 192))
+  expect BigInt(1).sub(power).bit_and(BigInt(-2)) == power.neg()
+}
+
+test "the sign goes on forever" {
+  expect BigInt(-1).has_bit(Int.max_value())
+  expect not BigInt(1).has_bit(Int.max_value())
+  expect BigInt(1).has_bit(-1) fails :negative_shift
+}
