@@ -4,6 +4,8 @@
 
 pub module
 
+must only panic explicitly
+
 part bits, division, powers, text
 
 import u128

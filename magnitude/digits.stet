@@ -65,6 +65,7 @@ spec fn are_right(cuts: [Cut], radix: Int) -> Bool {
 // Returns the cuts for a number with this many digits. The last halves the number, the one before
 // it halves each of those halves, and so on.
 fn plan_cuts(size: Size, radix: Radix) -> List<Cut> {
+  proved require size <= 1 << 48  // No List is longer.
   claim are_right(result, radix)
 
   var cuts = List<Cut>(), low_size = size
@@ -187,7 +188,7 @@ pub fn format(n: Natural, radix: Radix) -> List<u8> {
 }
 
 // As many digits as fit in a limb, and the radix to that power.
-type Group { size: Size, scale: u64 }
+type Group { size: Size, scale: u64 } where size <= 64
 
 spec fn Group.is_for(self, radix: Int) -> Bool {
   @size >= 1 and @scale == radix.power(@size) and @scale >= 2
@@ -196,19 +197,18 @@ spec fn Group.is_for(self, radix: Int) -> Bool {
 fn Group.of(radix: Radix) -> Group {
   claim result.is_for(radix)
 
-  var size = 1, scale = u64(radix)
-  while scale.checked_mul(u64(radix)) is some(next) {
-    invariant size >= 1 and scale == radix.power(size) and scale >= 2
-    decreases u64.max_value() - scale
+  var group = Group { size: 1, scale: u64(radix) }
+  for size in 2..64 {
+    invariant group.is_for(radix) and group.size == size - 1
 
-    (size, scale) = (size + 1, next)
+    group = Group { size, scale: group.scale.checked_mul(u64(radix)) else return group }
   }
 
-  Group { size, scale }
+  group
 }
 
 // Returns a number of digits that's enough for n, and not many more.
-fn Group.digits_for(self, n: Natural, radix: Radix) -> Size {
+fn Group.digits_for(self, n: Natural, radix: Radix) -> Int {
   proved require @is_for(radix)
   claim result >= 1 and n.value() < radix.power(result)
 
