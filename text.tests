@@ -25,7 +25,7 @@ test "text that isn't a number is refused, with the place of the first bad byte"
 // The sizes are on each side of where a number is cut once, twice and three times.
 test "parsing agrees with adding one digit at a time" {
   radix = each(2, 3, 8, 10, 16, 36)
-  size = each(19, 20, 39, 600, 601, 1200, 1201, 2403)
+  size = each(19, 20, 39, 300, 301, 600, 601, 1200, 1201, 2403)
   var rng = random.new(size), text = "", expected = BigInt(0)
   for _ in 0..size {
     digit = rng.below(radix)

@@ -10,7 +10,7 @@ import ./natural { Natural }
 pub type Radix = Int where 2 <= it <= 36
 
 // A run of up to this many digits isn't cut any further.
-const longest_run = 600
+const longest_run = 300
 
 // What a byte is worth as a digit. One that isn't a digit in any radix gets 36.
 pub spec fn worth(byte: u8) -> Int {
@@ -197,6 +197,11 @@ spec fn Group.is_for(self, radix: Int) -> Bool {
 fn Group.of(radix: Radix) -> Group {
   claim result.is_for(radix)
 
+  if radix == 10 {
+    prove Int(10).power(19) == 10_000_000_000_000_000_000 by { unfold Int(10).power(19) 20 }
+    return Group { size: 19, scale: 10_000_000_000_000_000_000 }
+  }
+
   var group = Group { size: 1, scale: u64(radix) }
   for size in 2..64 {
     invariant group.is_for(radix) and group.size == size - 1
@@ -282,7 +287,14 @@ fn write_run(edit out: [u8], n: Natural, radix: Radix, group: Group) {
     proof power_of_sum(radix, start, end - start)
     prove start > 0 or limbs.value(rest) == 0
     prove before == limbs.value(rest) * radix.power(end - start) + lowest
-    write_limb(edit out[start..end], lowest, radix)
+
+    // Decimal gets its own copy of the loop, since dividing by a constant is much quicker.
+    if radix == 10 {
+      write_limb(edit out[start..end], lowest, 10)
+    } else {
+      write_limb(edit out[start..end], lowest, radix)
+    }
+
     proof split_digits(out[start..], end - start, radix)
     proof power_of_sum(radix, end - start, out.size - end)
     prove out[start..][..end - start] == out[start..end]
@@ -291,7 +303,7 @@ fn write_run(edit out: [u8], n: Natural, radix: Radix, group: Group) {
   }
 }
 
-fn write_limb(edit out: [u8], limb: u64, radix: Radix) {
+inline fn write_limb(edit out: [u8], limb: u64, radix: Radix) {
   proved require limb < radix.power(out.size)
   claim spelled(out, radix) == limb and are_digits(out, radix)
 

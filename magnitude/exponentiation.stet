@@ -9,6 +9,7 @@ pub fn pow(base: Natural, exponent: Int) -> Natural {
   decreases exponent
 
   if exponent == 0 { return Natural.from_u64(1) }
+  if exponent == 1 { return base }
   root = pow(base, exponent / 2)
   square = root.mul(root)
   proof power_of_sum(base.value(), exponent / 2, exponent / 2)

@@ -3,7 +3,7 @@
 import ./limbs { value, weight }
 
 // Karatsuba's method is used when both operands have at least this many limbs.
-const karatsuba_threshold = 32
+const karatsuba_threshold = 24
 
 internal fn product(a: [u64], b: [u64]) -> List<u64> {
   claim value(result) == value(a) * value(b)

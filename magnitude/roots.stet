@@ -44,9 +44,11 @@ fn descend(n: Natural, degree: Int, take start: Natural) -> Natural {
     decreases guess.value()
 
     proof power_of_one(degree)
-    quotient = n.div_rem(exponentiation.pow(guess, degree - 1)).0
-    if not quotient.is_less(guess) { return guess }
+    lower_power = exponentiation.pow(guess, degree - 1)
+    if not n.is_less(lower_power.mul(guess)) { return guess }
 
+    quotient = n.div_rem(lower_power).0
+    prove quotient.value() < guess.value()
     sum = guess.mul(Natural.from_u64(u64(degree - 1))).add(quotient)
     next = sum.div_rem(Natural.from_u64(u64(degree))).0
     prove next.value() < guess.value()
