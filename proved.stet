@@ -34,3 +34,26 @@ pub fn reads_back_from_text(n: BigInt, radix: Int) -> Bool {
 
   same(BigInt.parse(n.to_radix(radix), radix), n) and same(BigInt.parse("{n}"), n)
 }
+
+// Calls every operation, to prove that none of them can loop forever.
+pub fn every_call_ends(a: BigInt, b: BigInt, c: BigInt, n: Int, text: Str) {
+  claim terminates
+
+  _ = (a.add(b), a.sub(b), a.mul(b), a.neg(), a.abs(), a.compare(b), a.sign(), a.bit_length())
+  _ = (a.bit_and(b), a.bit_or(b), a.bit_xor(b), a.bit_not(), BigInt(n), "{a}")
+  _ = a.div_rem_truncated(b) catch _ {}
+  _ = a.div_rem_floored(b) catch _ {}
+  _ = a.div_rem_euclidean(b) catch _ {}
+  _ = a.pow(n) catch _ {}
+  _ = a.pow_mod(b, c) catch _ {}
+  _ = a.root(n) catch _ {}
+  _ = a.sqrt() catch _ {}
+  _ = a.shl(n) catch _ {}
+  _ = a.shr(n) catch _ {}
+  _ = a.has_bit(n) catch _ {}
+  _ = a.to_int() catch _ {}
+  _ = a.to_u64() catch _ {}
+  _ = a.to_i128() catch _ {}
+  _ = a.to_radix(n) catch _ {}
+  _ = BigInt.parse(text, n) catch _ {}
+}

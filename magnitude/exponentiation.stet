@@ -9,6 +9,8 @@ pub fn pow(base: Natural, exponent: Int) -> Natural {
   decreases exponent
 
   if exponent == 0 { return Natural.from_u64(1) }
+
+  // allow(repeated-copy): Only the deepest call makes this copy.
   if exponent == 1 { return base }
   root = pow(base, exponent / 2)
   square = root.mul(root)
