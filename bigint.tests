@@ -59,3 +59,8 @@ test "products agree with the reference" (a: Sample, b: Sample) {
 test "a product of two Ints is exact" (a: Int, b: Int) {
   expect BigInt(a).mul(BigInt(b)).to_i128() == i128(a) * b
 }
+
+test "an error says what was wrong" {
+  expect "{Error.division_by_zero}" == "can't divide by zero"
+  expect "{Error.invalid_digit(3)}" == "the text has something other than a digit at offset 3"
+}

@@ -71,3 +71,15 @@ test "JSON holds a number as its text" {
   expect json.encode(account) == `{"balance":"-100000000000000000000000000000000000000000"}`
   expect json.decode<Account>(json.encode(account)) == account
 }
+
+test "JSON that doesn't hold a whole number is refused" {
+  expect json.try_decode<Account>(`{"balance":"1.5"}`) is none
+}
+
+// Each cut is rounded up, so after eight of them the top piece is too short to be cut again.
+test "a number with a very short top piece reads back" {
+  text = "1" + "0123456789abcdef".repeat(2400)
+  number = BigInt.parse(text, 16)
+  expect number.shr(4 * (text.size - 5)) == BigInt(0x10123)
+  expect number.to_radix(16) == text
+}

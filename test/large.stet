@@ -1,0 +1,36 @@
+// Runs each operation on numbers of up to a million digits, which is too slow for an ordinary test.
+// The digits that are spelled out here came from Python.
+import bigint { BigInt }
+
+fn confirm(what: Str, holds: Bool) {
+  if not holds { panic("wrong answer for {what}") }
+  Console.print("{what}: ok")
+}
+
+fn main() {
+  one = BigInt(1)
+  a = BigInt(3).pow(1_000_000)
+  b = BigInt(-7).pow(620_001)
+  product = a.mul(b)
+
+  text = "{product}"
+  confirm("printing", text.size == 1_001_084)
+  confirm("the first digits", text.starts_with("-766701903854682161414900810977"))
+  confirm("the last digits", text.ends_with("040500698862734627144344000007"))
+  confirm("parsing", BigInt.parse(text) == product)
+  confirm("hexadecimal", BigInt.parse(product.to_radix(16), 16) == product)
+
+  division = product.sub(one).div_rem_euclidean(a)
+  confirm("division", division.quotient == b.sub(one) and division.remainder == a.sub(one))
+
+  half = BigInt(3).pow(500_000)
+  confirm("a square root", a.sqrt() == half and a.sub(one).sqrt() == half.sub(one))
+  confirm("a root of a high degree", b.add(one).root(620_001) == BigInt(-6))
+
+  confirm("shifts", b.shl(1_000_003).shr(1_000_003) == b)
+  confirm("AND and OR", a.bit_and(b).add(a.bit_or(b)) == a.add(b))
+  confirm("XOR", a.bit_xor(b) == a.bit_or(b).sub(a.bit_and(b)))
+
+  prime = one.shl(4423).sub(one)
+  confirm("a modular power", b.pow_mod(prime, prime) == b.div_rem_euclidean(prime).remainder)
+}
