@@ -59,7 +59,6 @@ pub fn BigInt.root(self, degree: Int) -> BigInt fails Error {
   if @negative and degree % 2 == 0 { fail :even_root_of_negative }
   magnitude = roots.root(@magnitude, degree)
   proof power_of_negative(magnitude.value(), degree)
-  proof power_of_negative(magnitude.value() + 1, degree)
   with_sign(@negative, magnitude)
 }
 
@@ -99,7 +98,6 @@ proof fn same_remainder(a: Int, b: Int, modulus: Int, times: Int, exponent: Int)
   claim (a.power(exponent) - b.power(exponent) % modulus) % modulus == 0
   claim 0 <= b.power(exponent) % modulus < modulus
 
-  power_grows_with_base(0, b, exponent)
   prove a.power(exponent) - b.power(exponent) % modulus
     == (gap(a, b, modulus, times, exponent) + b.power(exponent) / modulus) * modulus
 }

@@ -68,8 +68,6 @@ fn BigInt.numeral(self, radix: digits.Radix) -> Text {
   claim is_numeral(result.bytes, radix) and numeral_value(result.bytes, radix) == @value()
 
   var bytes = digits.format(@magnitude, radix)
-  spec magnitude = bytes
   if @negative { bytes.insert(0, '-') }
-  prove unsigned(bytes) == magnitude
   bytes.into_text() else panic("digits are ASCII")
 }

@@ -101,7 +101,6 @@ proof fn words_are_limbs(number: [u64], position: Int) {
   claim word(-limbs.value(number) - 1, position) == ~word(limbs.value(number), position)
   decreases position
 
-  flipping_negates(limbs.value(number), position)
   if number.size > 0 { limbs.lowest_limb(number, 0) }
   if position > 0 { words_are_limbs(number[min(1, number.size)..], position - 1) }
 }

@@ -38,11 +38,7 @@ proof fn split_digits(digits: [u8], at: Int, radix: Int) {
     == spelled(digits[..at], radix) * radix.power(digits.size - at) + spelled(digits[at..], radix)
   decreases digits.size
 
-  if at < digits.size {
-    split_digits(digits[..digits.size - 1], at, radix)
-    prove digits[..digits.size - 1][..at] == digits[..at]
-    prove digits[..digits.size - 1][at..] == digits[at..][..digits.size - at - 1]
-  }
+  if at < digits.size { split_digits(digits[..digits.size - 1], at, radix) }
 }
 
 // What the digits above a cut are multiplied by. If the radix is a power of two, a shift does that.
@@ -79,7 +75,6 @@ fn plan_cuts(size: Size, radix: Radix) -> List<Cut> {
       bits = u64(radix).trailing_zeros()
       prove radix == 1 << bits by { cases radix }
       proof shift_is_power(bits)
-      proof shift_is_power(bits * low_size)
       proof power_of_power(2, bits, low_size)
       :shift(bits * low_size)
     } else if cuts.last() is some(last) and last.scale is :factor(half) {
@@ -197,15 +192,10 @@ spec fn Group.is_for(self, radix: Int) -> Bool {
 fn Group.of(radix: Radix) -> Group {
   claim result.is_for(radix)
 
-  if radix == 10 {
-    prove Int(10).power(19) == 10_000_000_000_000_000_000 by { unfold Int(10).power(19) 20 }
-    return Group { size: 19, scale: 10_000_000_000_000_000_000 }
-  }
+  if radix == 10 { return Group { size: 19, scale: 10_000_000_000_000_000_000 } }
 
   var group = Group { size: 1, scale: u64(radix) }
   for size in 2..64 {
-    invariant group.is_for(radix) and group.size == size - 1
-
     group = Group { size, scale: group.scale.checked_mul(u64(radix)) else return group }
   }
 
@@ -221,7 +211,6 @@ fn Group.digits_for(self, n: Natural, radix: Radix) -> Int {
   bits = n.bit_length()
   groups = bits / group_bits + 1
   proof {
-    shift_is_power(bits)
     shift_is_power(group_bits)
     power_grows_with_exponent(2, bits, group_bits * groups)
     power_of_power(2, group_bits, groups)
@@ -285,7 +274,6 @@ fn write_run(edit out: [u8], n: Natural, radix: Radix, group: Group) {
     rest.truncate(limbs.trimmed(rest).size)
     proof power_grows_with_exponent(radix, end - start, group.size)
     proof power_of_sum(radix, start, end - start)
-    prove start > 0 or limbs.value(rest) == 0
     prove before == limbs.value(rest) * radix.power(end - start) + lowest
 
     // Decimal gets its own copy of the loop, since dividing by a constant is much quicker.
@@ -297,8 +285,6 @@ fn write_run(edit out: [u8], n: Natural, radix: Radix, group: Group) {
 
     proof split_digits(out[start..], end - start, radix)
     proof power_of_sum(radix, end - start, out.size - end)
-    prove out[start..][..end - start] == out[start..end]
-      and out[start..][end - start..] == out[end..]
     end = start
   }
 }
@@ -310,12 +296,10 @@ inline fn write_limb(edit out: [u8], limb: u64, radix: Radix) {
   var rest = limb
   for at in reverse 0..out.size {
     invariant rest * radix.power(out.size - at) + spelled(out[at..], radix) == limb
-    invariant rest < radix.power(at) and are_digits(out[at..], radix)
 
     digit = u8(rest % u64(radix))
     out[at] = if digit < 10 { '0' + digit } else { 'a' + (digit - 10) }
     rest /= u64(radix)
     proof split_digits(out[at..], 1, radix)
-    prove spelled(out[at..][..1], radix) == digit and out[at..][1..] == out[at + 1..]
   }
 }

@@ -106,7 +106,6 @@ fn hex_digits(n: Natural) -> List<u8> {
       rest = rest <<% 4
     }
 
-    prove Int(16).power(16) == 1 << 64 by { unfold Int(16).power(16) 17 }
     proof limbs.lowest_limb(all, at)
   }
 
@@ -117,8 +116,4 @@ proof fn powers_multiply(base: Int, i: Int, j: Int, modulus: Int) {
   require base >= 0, i >= 0, j >= 0, modulus > 0
   claim (base.power(i) % modulus) * (base.power(j) % modulus) % modulus
     == base.power(i + j) % modulus
-
-  power_of_sum(base, i, j)
-  power_grows_with_base(0, base, i)
-  power_grows_with_base(0, base, j)
 }

@@ -37,20 +37,13 @@ internal proof fn split_value(limbs: [u64], at: Int) {
   claim weight(limbs.size) == weight(at) * weight(limbs.size - at)
   decreases limbs.size
 
-  weight_of_sum(at, limbs.size - at)
-  if at < limbs.size {
-    split_value(limbs[..limbs.size - 1], at)
-    prove limbs[..limbs.size - 1][..at] == limbs[..at]
-    prove limbs[..limbs.size - 1][at..] == limbs[at..][..limbs.size - at - 1]
-  }
+  if at < limbs.size { split_value(limbs[..limbs.size - 1], at) }
 }
 
 // A loop that works down from the top sees the value of `limbs[at..]` grow by one limb at a time.
 internal proof fn lowest_limb(limbs: [u64], at: Int) {
   require 0 <= at < limbs.size
   claim value(limbs[at..]) == limbs[at] + (1 << 64) * value(limbs[at + 1..])
-
-  split_value(limbs[at..], 1)
 }
 
 internal proof fn zeros_have_no_value(limbs: [u64]) {
@@ -67,7 +60,6 @@ internal proof fn smaller_is_no_longer(smaller: [u64], larger: [u64]) {
   require is_trimmed(smaller), value(smaller) <= value(larger)
   claim smaller.size <= larger.size
 
-  trimmed_is_large(smaller)
   if larger.size < smaller.size { weight_grows(larger.size, smaller.size - 1) }
 }
 
@@ -98,11 +90,7 @@ internal fn trimmed(limbs: [u64]) -> [u64] {
   claim is_trimmed(result) and value(result) == value(limbs)
 
   var size = limbs.size
-  while size > 0 and limbs[size - 1] == 0 {
-    invariant value(limbs[..size]) == value(limbs)
-
-    size -= 1
-  }
+  while size > 0 and limbs[size - 1] == 0 { size -= 1 }
 
   limbs[..size]
 }
@@ -113,8 +101,6 @@ internal fn is_less(left: [u64], right: [u64]) -> Bool {
   a = trimmed(left)
   b = trimmed(right)
   proof {
-    trimmed_is_large(a)
-    trimmed_is_large(b)
     if a.size < b.size { weight_grows(a.size, b.size - 1) }
     if b.size < a.size { weight_grows(b.size, a.size - 1) }
   }
@@ -136,7 +122,6 @@ internal fn add_limb(edit total: [u64], limb: u64) -> u64 {
   var carry = limb
   for i in 0..total.size {
     invariant value(total[..i]) + carry * weight(i) == value((old total)[..i]) + limb
-    invariant total[i..] == (old total)[i..]
 
     if carry == 0 {
       proof split_value(total, i)
@@ -270,7 +255,6 @@ internal fn scale_and_add(edit number: [u64], factor: u64, addend: u64) -> u64 {
   var carry = addend
   for i in 0..number.size {
     invariant value(number[..i]) + carry * weight(i) == value((old number)[..i]) * factor + addend
-    invariant number[i..] == (old number)[i..]
 
     (number[i], carry) = multiply_add(number[i], factor, carry, 0)
   }

@@ -14,10 +14,11 @@ internal fn divide(dividend: [u64], divisor: [u64]) -> (List<u64>, List<u64>) {
   scale = 64 - divisor[divisor.size - 1].bit_width()
   scaled = shifts.left(divisor, scale)
   var rest = shifts.left(dividend, scale)
-  proof limbs.trimmed_is_large(divisor)
   proof scaling_leaves_room(dividend, divisor, scale, rest, scaled)
   quotient = divide_scaled(edit rest, scaled[..divisor.size])
   rest.truncate(divisor.size)
+
+  // Scaling leaves the quotient as it was, but the remainder has to be scaled back.
   prove value(rest) == (value(dividend) - value(quotient) * value(divisor)) * (1 << scale)
   shifts.right_in_place(edit rest, scale)
   (quotient, rest)
@@ -31,7 +32,6 @@ internal fn divide_by_limb(edit number: [u64], divisor: u64) -> u64 {
   var remainder: u64 = 0
   for i in reverse 0..number.size {
     invariant value(number[i..]) * divisor + remainder == value((old number)[i..])
-    invariant number[..i] == (old number)[..i] and remainder < divisor
 
     (number[i], remainder) = remainder.div_wide(number[i], divisor)
     proof limbs.lowest_limb(number, i)
@@ -58,8 +58,6 @@ fn divide_scaled(edit rest: [u64], divisor: [u64]) -> List<u64> {
     end = at + divisor.size
     top = rest[end]
     proof limbs.lowest_limb(rest[..end + 1], at)
-    prove value(rest[at..end]) + top * weight(size)
-      == rest[at] + (1 << 64) * value(rest[at + 1..end + 1])
     quotient[at] = quotient_limb(top, edit rest[at..end], divisor)
     proof limbs.lowest_limb(quotient, at)
     proof limbs.lowest_limb(old rest, at)
@@ -82,6 +80,8 @@ fn quotient_limb(top: u64, edit window: [u64], divisor: [u64]) -> u64 {
   var deficit = limbs.subtract_product(edit window, divisor, quotient) - top
   while deficit > 0 {
     invariant quotient * value(divisor) + value(window) - deficit * weight(divisor.size) == whole
+
+    // The quotient is never too low.
     invariant whole < (quotient + 1) * value(divisor)
     decreases quotient
 
@@ -106,7 +106,6 @@ inline fn estimate(top: u64, window: [u64], divisor: [u64]) -> u64 {
   quotient = divide_three_by_two(top, window[last], window[last - 1], leading)
   proof {
     top_two_limbs(window)
-    top_two_limbs(divisor)
     mul_monotonic(
       top * (1 << 128) + window[last] * (1 << 64) + window[last - 1] + 1,
       (quotient + 1) * leading.value(),
@@ -127,7 +126,6 @@ inline fn divide_three_by_two(top: u64, middle: u64, low: u64, divisor: U128) ->
   var quotient = first_guess, remainder = first_remainder
   while U128 { high: remainder, low }.less(u128.mul_wide(quotient, divisor.low)) {
     invariant quotient * divisor.high + remainder == top * (1 << 64) + middle
-    invariant whole < (quotient + 1) * divisor.value()
     decreases quotient
 
     quotient -= 1
@@ -144,8 +142,6 @@ proof fn top_two_limbs(number: [u64]) {
   spec leading = number[below + 1] * (1 << 64) + number[below]
   claim leading * weight(below) <= value(number) < (leading + 1) * weight(below)
   claim weight(number.size) == (1 << 128) * weight(below)
-
-  prove value(number) == value(number[..below]) + leading * weight(below)
 }
 
 // The scaled divisor has no more limbs than before, and is more than the top of the scaled
@@ -165,7 +161,6 @@ proof fn scaling_leaves_room(
   claim value(rest[rest.size - divisor.size..]) < value(scaled)
 
   spec last = divisor.size - 1
-  shift_of_sum(scale, 64 - scale)
   prove value(divisor) < (1 << (64 - scale)) * weight(last)
   prove value(scaled) < weight(divisor.size)
 
@@ -174,5 +169,4 @@ proof fn scaling_leaves_room(
   limbs.split_value(rest, at)
   limbs.weight_of_sum(at, last)
   prove value(rest[at..]) * weight(at) < weight(last) * (1 << scale) * weight(at)
-  prove value(rest[at..]) < weight(last) * (1 << scale)
 }

@@ -111,8 +111,6 @@ fn karatsuba(edit out: [u64], a: [u64], b: [u64], edit scratch: [u64]) {
     prove value(out[..whole]) == value(a0) * value(b0)
     prove value(out[whole..]) == value(a1) * value(b1)
     prove value(scratch[..whole]) == if cross_is_negative { -cross } else { cross }
-    prove value(out) + weight(half) * (value(out[..whole]) + value(out[whole..]) - cross)
-      == value(a) * value(b)
   }
 
   add_middle(edit out, half, scratch[..whole], cross_is_negative, edit scratch[whole..2 * whole])
@@ -138,9 +136,7 @@ fn add_middle(edit out: [u64], half: Size, cross: [u64], is_negative: Bool, edit
 
   prove value(middle) + top * weight(2 * half) == term
   proof limbs.weight_of_sum(half, 2 * half)
-  prove weight(half) * value(middle) + weight(3 * half) * top == weight(half) * term
   add_at(edit out, half, middle)
-  prove value([top]) == top
   if top > 0 { add_at(edit out, 3 * half, [top]) }
 }
 

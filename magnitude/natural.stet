@@ -24,11 +24,6 @@ pub spec fn Natural.value(self) -> Int {
   }
 }
 
-proof fn value_of_short(short: [u64]) {
-  require short.size <= 2
-  claim limbs.value(short) == (short.get(0) else 0) + (short.get(1) else 0) * (1 << 64)
-}
-
 pub proof fn equal_values_are_equal(a: Natural, b: Natural) {
   require a.value() == b.value()
   claim a == b
@@ -39,7 +34,6 @@ pub proof fn equal_values_are_equal(a: Natural, b: Natural) {
 pub inline fn Natural.from_u128(n: U128) -> Natural {
   claim result.value() == n.value()
 
-  proof value_of_short([n.low, n.high])
   Natural { storage: :short([n.low, n.high]) }
 }
 
@@ -54,7 +48,6 @@ pub fn Natural.from_limbs(take all: List<u64>) -> Natural {
   claim result.value() == limbs.value(all)
 
   all.truncate(limbs.trimmed(all).size)
-  proof if all.size <= 2 { value_of_short(all) }
 
   match all {
     [] => Natural.from_u64(0)
@@ -78,13 +71,9 @@ pub inline fn Natural.to_u128(self) -> U128? {
   claim if result is some(n) { n.value() == @value() }
 
   match @storage {
-    :short(short) => {
-      proof value_of_short(short)
-      U128 { high: short[1], low: short[0] }
-    }
+    :short(short) => U128 { high: short[1], low: short[0] }
     :long(long) => {
       proof limbs.trimmed_is_large(long)
-      proof limbs.weight_grows(2, long.size - 1)
       none
     }
   }
@@ -194,7 +183,6 @@ pub fn Natural.div_rem(self, divisor: Natural) -> (Natural, Natural) {
 
   if @is_less(divisor) { return (Natural.from_u64(0), self) }
   if divisor.to_u64() is some(limb) { return @div_rem_by_limb(limb) }
-  proof limbs.smaller_is_no_longer(divisor.limbs(), @limbs())
   (quotient, remainder) = long_division.divide(@limbs(), divisor.limbs())
   (Natural.from_limbs(quotient), Natural.from_limbs(remainder))
 }

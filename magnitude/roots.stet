@@ -40,10 +40,10 @@ fn descend(n: Natural, degree: Int, take start: Natural) -> Natural {
 
   var guess = start
   loop {
+    // The guess never drops below the root.
     invariant n.value() < (guess.value() + 1).power(degree)
     decreases guess.value()
 
-    proof power_of_one(degree)
     lower_power = exponentiation.pow(guess, degree - 1)
     if not n.is_less(lower_power.mul(guess)) { return guess }
 
@@ -51,8 +51,6 @@ fn descend(n: Natural, degree: Int, take start: Natural) -> Natural {
     prove quotient.value() < guess.value()
     sum = guess.mul(Natural.from_u64(u64(degree - 1))).add(quotient)
     next = sum.div_rem(Natural.from_u64(u64(degree))).0
-    prove next.value() < guess.value()
-    prove (degree - 1) * guess.value() + quotient.value() < degree * (next.value() + 1)
     proof step_stays_above(n.value(), degree, guess.value(), quotient.value(), next.value() + 1)
     guess = next
   }
@@ -66,7 +64,6 @@ proof fn scaled_root_is_above(n: Int, top: Int, bound: Int, bits: Int, degree: I
   claim n < (bound * (1 << bits)).power(degree)
 
   shift_is_power(bits)
-  shift_is_power(bits * degree)
   power_of_power(2, bits, degree)
   power_of_product(bound, 1 << bits, degree)
 }
@@ -82,7 +79,6 @@ proof fn above_tangent(x: Int, y: Int, k: Int) {
     spec p = x.power(k - 2)
     mul_monotonic(((k - 1) * y - (k - 2) * x) * p, y.power(k - 1), y)
     prove (x - y) * (x - y) >= 0
-    mul_nonnegative((x - y) * (x - y), (k - 1) * p)
   }
 }
 
@@ -93,5 +89,4 @@ proof fn step_stays_above(n: Int, degree: Int, guess: Int, quotient: Int, bound:
   claim n < bound.power(degree)
 
   above_tangent(guess, bound, degree)
-  mul_monotonic(quotient + 1, degree * bound - (degree - 1) * guess, guess.power(degree - 1))
 }

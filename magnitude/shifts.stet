@@ -30,10 +30,7 @@ inline fn shift_limb_up(limb: u64, count: BitCount, below: u64) -> (u64, u64) {
 // Divides above * 2^64 + limb by 2^count, and returns the quotient and the remainder.
 inline fn shift_limb_down(limb: u64, count: BitCount, above: u64) -> (u64, u64) {
   proved require above < 1 << count
-  claim result.0 * (1 << count) + result.1 == above * (1 << 64) + limb
-      and result.1 < 1 << count by {
-    cases count
-  }
+  claim result.0 * (1 << count) + result.1 == above * (1 << 64) + limb and result.1 < 1 << count
 
   kept = limb >> count
   (kept +% ((above <<% 1) <<% (63 - count)), limb -% (kept <<% count))
@@ -46,11 +43,9 @@ internal fn left(number: [u64], count: Size) -> List<u64> {
 
   whole = count / 64
   var out = List.filled(whole + number.size + 1, u64(0)), carry: u64 = 0
-  proof limbs.zeros_have_no_value(out[..whole])
   for i, limb in number {
     invariant value(out[..whole + i]) + carry * weight(whole + i)
       == value(number[..i]) * weight(whole) * (1 << (count % 64))
-    invariant carry < 1 << (count % 64)
 
     proof limbs.weight_of_sum(whole, i)
     (out[whole + i], carry) = shift_limb_up(limb, count % 64, carry)
@@ -108,6 +103,5 @@ internal fn bit_length(number: [u64]) -> Size {
   top = number.size - 1
   width = limb_width(number[top])
   proof weight_in_bits(top, width)
-  proof weight_in_bits(top, width - 1)
   64 * top + width
 }
