@@ -12,3 +12,11 @@
 5. A number comes back unchanged from text or a machine integer, and one that doesn't fit is never cut down to fit.
 6. An undefined operation returns an error, and never a crash or a made-up answer.
 7. Equal numbers are equal however they were reached, and comparison follows the number line.
+
+## Other rules
+- 0 to the power 0 is 1, and any modular power with a modulus of 1 or -1 is 0.
+- A modular power with both a zero modulus and a negative exponent fails with `:division_by_zero`.
+- A root's degree has to be at least 1.
+- A negative shift is an error, and not a shift the other way.
+- `parse` takes letters in either case, leading zeros and "-0". It refuses spaces, separators and prefixes such as 0x.
+- `:too_large` is returned when `shl` of a number other than 0 has a count above 2^54, or when `(bit_length - 1) * exponent` is above 2^54 in `pow`. A List can't hold more bits than that.
