@@ -15,7 +15,8 @@ import ./magnitude/exponentiation
 import ./magnitude/natural { Natural }
 import ./magnitude/roots
 
-// A List holds at most 2^48 limbs, which have this many bits.
+// A List holds at most 2^48 limbs, which have this many bits. Claims spell the limit out, and don't
+// name this, so that changing it breaks them.
 const max_bits = 1 << 54
 
 // A whole number of any size. It works with `==`, and as the key of a Map or a Set.
@@ -65,6 +66,18 @@ pub proof fn equality_is_by_value(a: BigInt, b: BigInt) {
   claim (a == b) == (a.value() == b.value())
 
   if a.value() == b.value() { natural.equal_values_are_equal(a.magnitude, b.magnitude) }
+}
+
+// No BigInt stands for this integer, since its limbs wouldn't fit in a List.
+pub spec fn is_beyond_reach(n: Int) -> Bool {
+  every other: BigInt { other.value() != n }
+}
+
+proof fn too_many_bits(n: Int, bits: Int) {
+  require bits >= 1 << 54, max(n, -n) >= 1 << bits
+  claim is_beyond_reach(n)
+
+  prove every other: BigInt { other.value() != n } by { natural.is_bounded(other.magnitude, bits) }
 }
 
 internal inline fn with_sign(negative: Bool, take magnitude: Natural) -> BigInt {

@@ -14,15 +14,22 @@ pub fn BigInt.bit_length(self) -> Size {
 pub fn BigInt.shl(self, count: Int) -> BigInt fails Error {
   claim if count < 0 {
     fails :negative_shift
-  } else if count > max_bits and @value() != 0 {
+  } else if count > 1 << 54 and @value() != 0 {
     fails :too_large
   } else {
     succeeds and result.value() == @value() * (1 << count)
   }
 
+  // A result that could be held is never refused.
+  claim if fails :too_large { is_beyond_reach(@value() * (1 << count)) }
+
   if count < 0 { fail :negative_shift }
   if @is_zero() { return self }
-  if count > max_bits { fail :too_large }
+  if count > max_bits {
+    proof too_many_bits(@value() * (1 << count), count)
+    fail :too_large
+  }
+
   with_sign(@negative, @magnitude.shl(count))
 }
 

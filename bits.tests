@@ -23,6 +23,14 @@ test "a shift that has no answer fails" {
   expect BigInt(0).shl(Int.max_value()) == BigInt(0)
 }
 
+test "a shift can make a number of millions of bits" {
+  expect BigInt(each(1, -1)).shl(5_000_000).bit_length() == 5_000_001
+}
+
+test "a shift is refused from just past 2^54 bits" {
+  expect BigInt(each(1, -1)).shl((1 << 54) + 1) fails :too_large
+}
+
 test "bit operations agree with the machine's" (a: i128, b: i128, position: u8) {
   expect BigInt(a).bit_and(BigInt(b)).to_i128() == a & b
   expect BigInt(a).bit_or(BigInt(b)).to_i128() == a | b

@@ -5,15 +5,23 @@ part of bigint
 pub fn BigInt.pow(self, exponent: Int) -> BigInt fails Error {
   claim if exponent < 0 {
     fails :negative_exponent
-  } else if (@bit_length() - 1) * exponent > max_bits {
+  } else if (@bit_length() - 1) * exponent > 1 << 54 {
     fails :too_large
   } else {
     succeeds and result.value() == @value().power(exponent)
   }
 
+  // A result that could be held is never refused.
+  claim if fails :too_large { is_beyond_reach(@value().power(exponent)) }
+
   if exponent < 0 { fail :negative_exponent }
-  if i128(@bit_length() - 1) * exponent > max_bits { fail :too_large }
   proof power_of_negative(@magnitude.value(), exponent)
+  if i128(@bit_length() - 1) * exponent > max_bits {
+    proof power_is_long(@magnitude.value(), @bit_length() - 1, exponent)
+    proof too_many_bits(@value().power(exponent), (@bit_length() - 1) * exponent)
+    fail :too_large
+  }
+
   with_sign(@negative and exponent % 2 == 1, exponentiation.pow(@magnitude, exponent))
 }
 
@@ -79,6 +87,16 @@ proof fn power_of_negative(base: Int, exponent: Int) {
   require exponent >= 0
   claim (-base).power(exponent)
     == if exponent % 2 == 0 { base.power(exponent) } else { -base.power(exponent) }
+}
+
+proof fn power_is_long(base: Int, bits: Int, exponent: Int) {
+  require bits >= 0, exponent >= 0, base >= 1 << bits
+  claim base.power(exponent) >= 1 << (bits * exponent)
+
+  shift_is_power(bits)
+  shift_is_power(bits * exponent)
+  power_of_power(2, bits, exponent)
+  power_grows_with_base(1 << bits, base, exponent)
 }
 
 // How many times `modulus` goes into the difference between two powers, if it goes `times` times

@@ -22,6 +22,11 @@ test "a power that has no answer fails" {
   expect BigInt(2).pow_mod(BigInt(3), BigInt(0)) fails :division_by_zero
 }
 
+test "a power is refused from just past 2^54 bits" {
+  expect BigInt(each(2, -3)).pow((1 << 54) + 1) fails :too_large
+  expect BigInt(1).shl(64).pow((1 << 48) + 1) fails :too_large
+}
+
 test "a modular power is the Euclidean remainder of the power" (base: Sample, n: u8, m: Sample) {
   if m.number().is_zero() { return }
   expect base.number().pow_mod(BigInt(n % 40), m.number())

@@ -31,6 +31,15 @@ pub proof fn equal_values_are_equal(a: Natural, b: Natural) {
   limbs.trimmed_is_unique(a.limbs(), b.limbs())
 }
 
+// A List holds at most 2^48 limbs.
+pub proof fn is_bounded(n: Natural, bits: Int) {
+  require bits >= 1 << 54
+  claim n.value() < 1 << bits
+
+  spec size = n.limbs().size
+  shifts.weight_in_bits(size, bits - 64 * size)
+}
+
 pub inline fn Natural.from_u128(n: U128) -> Natural {
   claim result.value() == n.value()
 

@@ -28,6 +28,8 @@ fn main() {
   confirm("a root of a high degree", b.add(one).root(620_001) == BigInt(-6))
 
   confirm("shifts", b.shl(1_000_003).shr(1_000_003) == b)
+  confirm("a long power of two", BigInt(2).pow(5_000_000) == one.shl(5_000_000))
+  confirm("a shift by a billion bits", one.shl(1_000_000_000).bit_length() == 1_000_000_001)
   confirm("AND and OR", a.bit_and(b).add(a.bit_or(b)) == a.add(b))
   confirm("XOR", a.bit_xor(b) == a.bit_or(b).sub(a.bit_and(b)))
 
