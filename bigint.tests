@@ -60,7 +60,22 @@ test "a product of two Ints is exact" (a: Int, b: Int) {
   expect BigInt(a).mul(BigInt(b)).to_i128() == i128(a) * b
 }
 
-test "an error says what was wrong" {
-  expect "{Error.division_by_zero}" == "can't divide by zero"
-  expect "{Error.invalid_digit(3)}" == "the text has something other than a digit at offset 3"
+fn message(error: Error) -> Text { "{error}" }
+
+test message {
+  :division_by_zero      => "can't divide by zero"
+  :out_of_range          => "the number doesn't fit in the type that was asked for"
+  :too_large             => "the result would have more than 2^54 bits, which no memory can hold"
+  :negative_shift        => "a shift's count or a bit's position can't be negative"
+  :negative_exponent     => "an exponent can't be negative"
+  :invalid_degree        => "a root's degree has to be at least 1"
+  :even_root_of_negative => "a negative number has no root of an even degree"
+  :invalid_radix         => "a radix has to be from 2 to 36"
+  :no_digits             => "the text has no digits"
+  :invalid_digit(3)      => "the text has something other than a digit at offset 3"
+}
+
+// This also covers an error that's added later.
+test "no two errors have the same message" (a: Error, b: Error) {
+  expect (message(a) == message(b)) == (a == b)
 }
