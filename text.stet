@@ -16,6 +16,14 @@ pub spec fn numeral_value(text: [u8], radix: Int) -> Int {
   if text.size > 0 and text[0] == '-' { -magnitude } else { magnitude }
 }
 
+// The byte at this offset comes after any sign and isn't a digit, and all that's between them is.
+pub spec fn is_first_bad_byte(text: [u8], at: Int, radix: Int) -> Bool {
+  start = text.size - unsigned(text).size
+  start <= at < text.size
+    and digits.are_digits(text[start..at], radix)
+    and digits.worth(text[at]) >= radix
+}
+
 // Reads an optional + or -, and then digits in a radix from 2 to 36. Letters may be in either case.
 // Spaces, separators and prefixes such as 0x aren't allowed.
 pub fn BigInt.parse(text: Str, radix: Int = 10) -> BigInt fails Error {
@@ -23,8 +31,10 @@ pub fn BigInt.parse(text: Str, radix: Int = 10) -> BigInt fails Error {
     fails :invalid_radix
   } else if is_numeral(text.bytes, radix) {
     succeeds and result.value() == numeral_value(text.bytes, radix)
+  } else if unsigned(text.bytes).size == 0 {
+    fails :no_digits
   } else {
-    fails :no_digits or fails :invalid_digit(_)
+    fails :invalid_digit(at) and is_first_bad_byte(text.bytes, at, radix)
   }
 
   if not (2 <= radix <= 36) { fail :invalid_radix }

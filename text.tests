@@ -22,6 +22,22 @@ test "text that isn't a number is refused, with the place of the first bad byte"
   expect BigInt.parse("0", each(-2, 0, 1, 37)) fails :invalid_radix
 }
 
+// The claims and the code each have their own idea of a digit, and this is a third.
+test "a character is a digit only if it's in the radix's alphabet" {
+  for radix in 2..=36 {
+    alphabet = "0123456789abcdefghijklmnopqrstuvwxyz"[..radix]
+    for code in 0..256 {
+      byte = u8(code)
+      text = "-1{Char(byte)}0"
+      if alphabet.bytes.find(byte.lower_ascii()) is some(digit) {
+        expect small(text, radix) == -(radix + digit) * radix
+      } else {
+        expect BigInt.parse(text, radix) fails :invalid_digit(2)
+      }
+    }
+  }
+}
+
 // The sizes are on each side of where a number is cut once, twice and three times.
 test "parsing agrees with adding one digit at a time" {
   radix = each(2, 3, 8, 10, 16, 36)
