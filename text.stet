@@ -24,6 +24,25 @@ pub spec fn is_first_bad_byte(text: [u8], at: Int, radix: Int) -> Bool {
     and digits.worth(text[at]) >= radix
 }
 
+// The text spells n in the one way that's printed: a - just if n is negative, and then digits in
+// lower case with no needless zeros. So it's never "-0", "+5", "007" or "FF".
+pub spec fn is_printed_form(text: [u8], n: Int, radix: Int) -> Bool {
+  start = if n < 0 { 1 } else { 0 }
+  text.size > start
+    and (text[0] == '-') == (n < 0)
+    and digits.are_canonical(text[start..], radix)
+    and digits.spelled(text[start..], radix) == max(n, -n)
+}
+
+// That leaves no choice, so the claims below fix every byte that's printed.
+pub proof fn printed_form_is_unique(a: [u8], b: [u8], n: Int, radix: Int) {
+  require 2 <= radix <= 36, is_printed_form(a, n, radix), is_printed_form(b, n, radix)
+  claim a == b
+
+  spec start = if n < 0 { 1 } else { 0 }
+  digits.spelling_is_unique(a[start..], b[start..], radix)
+}
+
 // Reads an optional + or -, and then digits in a radix from 2 to 36. Letters may be in either case.
 // Spaces, separators and prefixes such as 0x aren't allowed.
 pub fn BigInt.parse(text: Str, radix: Int = 10) -> BigInt fails Error {
@@ -55,6 +74,8 @@ pub fn BigInt.to_radix(self, radix: Int) -> Text fails Error {
     fails :invalid_radix
   }
 
+  claim if succeeds { is_printed_form(result.bytes, @value(), radix) }
+
   if not (2 <= radix <= 36) { fail :invalid_radix }
   @numeral(radix)
 }
@@ -62,6 +83,7 @@ pub fn BigInt.to_radix(self, radix: Int) -> Text fails Error {
 BigInt is Shown {
   fn text(self) -> Text {
     claim is_numeral(result.bytes, 10) and numeral_value(result.bytes, 10) == @value()
+    claim is_printed_form(result.bytes, @value(), 10)
 
     @numeral(10)
   }
@@ -76,6 +98,7 @@ pub BigInt is FromText {
 
 fn BigInt.numeral(self, radix: digits.Radix) -> Text {
   claim is_numeral(result.bytes, radix) and numeral_value(result.bytes, radix) == @value()
+  claim is_printed_form(result.bytes, @value(), radix)
 
   var bytes = digits.format(@magnitude, radix)
   if @negative { bytes.insert(0, '-') }

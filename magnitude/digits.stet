@@ -26,6 +26,15 @@ pub spec fn are_digits(digits: [u8], radix: Int) -> Bool {
   every byte in digits { worth(byte) < radix }
 }
 
+pub spec fn are_lower_digits(digits: [u8], radix: Int) -> Bool {
+  every byte in digits { worth(byte) < radix and byte is not 'A'..='Z' }
+}
+
+// The digits are in lower case, with no zero in front unless it's the only one.
+pub spec fn are_canonical(digits: [u8], radix: Int) -> Bool {
+  are_lower_digits(digits, radix) and (digits.size == 1 or (digits.size > 1 and digits[0] != '0'))
+}
+
 // The number that some digits stand for.
 pub spec fn spelled(digits: [u8], radix: Int) -> Int {
   last = digits.last() else return 0
@@ -39,6 +48,30 @@ proof fn split_digits(digits: [u8], at: Int, radix: Int) {
   decreases digits.size
 
   if at < digits.size { split_digits(digits[..digits.size - 1], at, radix) }
+}
+
+// A number has only one canonical spelling.
+pub proof fn spelling_is_unique(a: [u8], b: [u8], radix: Int) {
+  require 2 <= radix <= 36, are_canonical(a, radix), are_canonical(b, radix)
+  require spelled(a, radix) == spelled(b, radix)
+  claim a == b
+  decreases a.size
+
+  spec a_front = a[..a.size - 1]
+  spec b_front = b[..b.size - 1]
+  if a.size > 1 { is_positive(a_front, radix) }
+  if b.size > 1 { is_positive(b_front, radix) }
+  prove spelled(a_front, radix) == spelled(b_front, radix)
+  prove a[a.size - 1] == b[b.size - 1]
+  if a.size > 1 { spelling_is_unique(a_front, b_front, radix) }
+}
+
+pub proof fn is_positive(digits: [u8], radix: Int) {
+  require radix >= 2, digits.size > 0, digits[0] != '0'
+  claim spelled(digits, radix) > 0
+  decreases digits.size
+
+  if digits.size > 1 { is_positive(digits[..digits.size - 1], radix) }
 }
 
 // What the digits above a cut are multiplied by. If the radix is a power of two, a shift does that.
@@ -163,8 +196,7 @@ fn append_digits(edit number: List<u64>, scale: u64, gathered: u64) {
 
 // Returns the digits in lower case, with no zeros in front unless the number is 0.
 pub fn format(n: Natural, radix: Radix) -> List<u8> {
-  claim spelled(result, radix) == n.value() and are_digits(result, radix)
-  claim result.size == 1 or (result.size > 1 and result[0] != '0')
+  claim spelled(result, radix) == n.value() and are_canonical(result, radix)
 
   group = Group.of(radix)
   var out = List.filled(group.digits_for(n, radix), u8('0'))
@@ -226,7 +258,7 @@ fn Group.digits_for(self, n: Natural, radix: Radix) -> Int {
 fn write_with(cuts: [Cut], edit out: [u8], n: Natural, radix: Radix, group: Group) {
   proved require are_right(cuts, radix) and group.is_for(radix)
   proved require n.value() < radix.power(out.size)
-  claim spelled(out, radix) == n.value() and are_digits(out, radix)
+  claim spelled(out, radix) == n.value() and are_lower_digits(out, radix)
   decreases cuts.size
 
   cut = cuts.last() else return write_run(edit out, n, radix, group)
@@ -257,12 +289,12 @@ fn Scale.divide(self, n: Natural) -> (Natural, Natural) {
 // Divides off a group of digits in each pass over the number.
 fn write_run(edit out: [u8], n: Natural, radix: Radix, group: Group) {
   proved require group.is_for(radix) and n.value() < radix.power(out.size)
-  claim spelled(out, radix) == n.value() and are_digits(out, radix)
+  claim spelled(out, radix) == n.value() and are_lower_digits(out, radix)
 
   var rest = copy n.limbs(), end = out.size
   while end > 0 {
     invariant end <= out.size
-      and are_digits(out[end..], radix)
+      and are_lower_digits(out[end..], radix)
       and limbs.value(rest) < radix.power(end)
     invariant limbs.value(rest) * radix.power(out.size - end) + spelled(out[end..], radix)
       == n.value()
@@ -291,7 +323,7 @@ fn write_run(edit out: [u8], n: Natural, radix: Radix, group: Group) {
 
 inline fn write_limb(edit out: [u8], limb: u64, radix: Radix) {
   proved require limb < radix.power(out.size)
-  claim spelled(out, radix) == limb and are_digits(out, radix)
+  claim spelled(out, radix) == limb and are_lower_digits(out, radix)
 
   var rest = limb
   for at in reverse 0..out.size {
