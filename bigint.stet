@@ -8,10 +8,12 @@ must only panic explicitly
 
 part bits, division, powers, text
 
+import cost
 import u128
 import ./magnitude/bitwise { Pattern, Position }
 import ./magnitude/digits
 import ./magnitude/exponentiation
+import ./magnitude/multiplication
 import ./magnitude/natural { Natural }
 import ./magnitude/roots
 
@@ -192,6 +194,12 @@ inline fn BigInt.add_signed(self, negative: Bool, magnitude: Natural) -> BigInt 
 
 pub fn BigInt.mul(self, other: BigInt) -> BigInt {
   claim result.value() == @value() * other.value()
+
+  // The schoolbook method is only used if one operand has fewer than 24 limbs, and the work grows
+  // no faster than Karatsuba's.
+  spec limbs = max(@magnitude.limbs().size, other.magnitude.limbs().size)
+  claim before multiplication.schoolbook(_, a, b) { min(a.size, b.size) < 24 }
+  claim cost.steps() <= multiplication.step_limit(limbs)
 
   with_sign(@negative != other.negative, @magnitude.mul(other.magnitude))
 }

@@ -1,15 +1,33 @@
 // Multiplies slices of limbs, by the schoolbook method when one is short, and otherwise by
 // Karatsuba's.
+import cost
 import ./limbs { value, weight }
 
 // Karatsuba's method is used when both operands have at least this many limbs.
 const karatsuba_threshold = 24
 
+// The least k for which this size is at most 16 * 2^k limbs.
+pub spec fn doublings(size: Int) -> Int {
+  claim result >= 0 and size <= 16 * Int(2).power(result)
+  decreases size
+
+  if size <= 16 { 0 } else { 1 + doublings((size + 1) / 2) }
+}
+
+// The steps that a product may take, if neither operand has more limbs than this. Doubling the size
+// triples it, where the schoolbook method would take four times as many.
+pub spec fn step_limit(size: Int) -> Int { 600 * Int(3).power(doublings(size)) }
+
+// The recursion's share of that. What's held back pays for the passes that each level makes.
+spec fn allowance(size: Int) -> Int { step_limit(size) - 288 * Int(2).power(doublings(size)) }
+
 internal fn product(a: [u64], b: [u64]) -> List<u64> {
-  claim value(result) == value(a) * value(b)
+  claim value(result) == value(a) * value(b) and result.size == a.size + b.size
+  claim cost.steps() <= allowance(max(a.size, b.size)) + 4 * max(a.size, b.size)
 
   (longer, shorter) = if a.size >= b.size { (a, b) } else { (b, a) }
   var out = List.filled(a.size + b.size, u64(0))
+  proof covers_short_rows(longer.size)
   if shorter.size < karatsuba_threshold {
     schoolbook(edit out, longer, shorter)
   } else {
@@ -25,8 +43,10 @@ internal fn product(a: [u64], b: [u64]) -> List<u64> {
 fn multiply(edit out: [u64], a: [u64], b: [u64], edit scratch: [u64]) {
   require b.size <= a.size, out.size == a.size + b.size, scratch.size >= 4 * a.size
   claim value(out) == value(a) * value(b)
+  claim cost.steps() <= allowance(a.size)
   decreases (a.size, 1)
 
+  proof covers_short_rows(a.size)
   if b.size < karatsuba_threshold {
     schoolbook(edit out, a, b)
   } else if b.size <= (a.size + 1) / 2 {
@@ -40,6 +60,7 @@ fn multiply(edit out: [u64], a: [u64], b: [u64], edit scratch: [u64]) {
 fn schoolbook(edit out: [u64], a: [u64], b: [u64]) {
   require out.size == a.size + b.size
   claim value(out) == value(a) * value(b)
+  claim cost.steps() <= (a.size + 1) * (b.size + 1)
 
   out[..a.size].fill(0)
   proof limbs.zeros_have_no_value(out[..a.size])
@@ -58,10 +79,18 @@ fn by_halves(edit out: [u64], a: [u64], b: [u64], edit scratch: [u64]) {
   require karatsuba_threshold <= b.size <= (a.size + 1) / 2
   require out.size == a.size + b.size, scratch.size >= 4 * a.size
   claim value(out) == value(a) * value(b)
+  claim cost.steps() < allowance(a.size)
   decreases (a.size, 0)
 
   // The high half is the longer one, and so is at least as long as b.
   half = a.size / 2
+  proof {
+    covers_a_level(a.size)
+    allowance_grows(half, (a.size + 1) / 2)
+    allowance_grows(b.size, (a.size + 1) / 2)
+    covers_short_rows((a.size + 1) / 2)
+  }
+
   multiply(edit out[half..], a[half..], b, edit scratch)
   out[..half].fill(0)
   proof {
@@ -88,10 +117,13 @@ fn karatsuba(edit out: [u64], a: [u64], b: [u64], edit scratch: [u64]) {
   require karatsuba_threshold <= b.size <= a.size, b.size > (a.size + 1) / 2
   require out.size == a.size + b.size, scratch.size >= 4 * a.size
   claim value(out) == value(a) * value(b)
+  claim cost.steps() < allowance(a.size)
   decreases (a.size, 0)
 
   half = (a.size + 1) / 2
   whole = 2 * half
+  proof covers_a_level(a.size)
+  proof allowance_grows(a.size - half, half)
   (a0, a1, b0, b1) = (a[..half], a[half..], b[..half], b[half..])
 
   // The differences are kept in `out` until their product is known.
@@ -125,6 +157,7 @@ fn add_middle(edit out: [u64], half: Size, cross: [u64], is_negative: Bool, edit
   require cross.size == 2 * half, middle.size == 2 * half, 3 * half <= out.size <= 4 * half
   proved require term >= 0 and value(out) + weight(half) * term < weight(out.size)
   claim value(out) == value(old out) + weight(half) * term
+  claim cost.steps() <= 9 * half
 
   middle.copy_from(out[..2 * half])
   var top = limbs.add(edit middle, out[2 * half..])
@@ -145,6 +178,7 @@ fn add_at(edit out: [u64], at: Size, addend: [u64]) {
   require at + addend.size <= out.size
   proved require value(out) + weight(at) * value(addend) < weight(out.size)
   claim value(out) == value(old out) + weight(at) * value(addend)
+  claim cost.steps() <= out.size - at
 
   proof limbs.split_value(out, at)
   _ = limbs.add(edit out[at..], addend)
@@ -155,6 +189,7 @@ fn add_at(edit out: [u64], at: Size, addend: [u64]) {
 fn difference(edit out: [u64], a: [u64], b: [u64]) -> Bool {
   require out.size == a.size, b.size <= a.size
   claim value(out) == if result { value(b) - value(a) } else { value(a) - value(b) }
+  claim cost.steps() <= 4 * a.size
 
   is_negative = limbs.is_less(a, b)
   if is_negative {
@@ -191,4 +226,34 @@ proof fn karatsuba_identity(a: [u64], b: [u64], half: Int) {
   limbs.split_value(a, half)
   limbs.split_value(b, half)
   limbs.weight_of_sum(half, half)
+}
+
+proof fn allowance_grows(smaller: Int, larger: Int) {
+  require smaller <= larger
+  claim doublings(smaller) <= doublings(larger) and allowance(smaller) <= allowance(larger)
+  decreases larger
+
+  if larger > 16 {
+    if smaller > 16 { allowance_grows((smaller + 1) / 2, (larger + 1) / 2) }
+    power_grows_with_exponent(2, doublings(smaller), doublings(larger))
+    power_grows_with_base(2, 3, doublings(larger))
+  }
+}
+
+// There's enough for three products of half the size, and for the passes that go with them.
+proof fn covers_a_level(size: Int) {
+  require size > 16
+  claim allowance(size) >= 3 * allowance((size + 1) / 2) + 18 * ((size + 1) / 2)
+}
+
+// There's enough for the schoolbook method, when one operand is short.
+proof fn covers_short_rows(size: Int) {
+  require size >= 0
+  claim allowance(size) >= (size + 1) * min(size + 1, karatsuba_threshold)
+  decreases size
+
+  if size > 16 {
+    covers_a_level(size)
+    covers_short_rows((size + 1) / 2)
+  }
 }
