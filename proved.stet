@@ -35,12 +35,23 @@ pub fn reads_back_from_text(n: BigInt, radix: Int) -> Bool {
   same(BigInt.parse(n.to_radix(radix), radix), n) and same(BigInt.parse("{n}"), n)
 }
 
-// Calls every operation, to prove that none of them can loop forever.
-pub fn every_call_ends(a: BigInt, b: BigInt, c: BigInt, n: Int, text: Str) {
+// Calls every operation, to prove that none of them can loop forever or panic. No recursion can be
+// proved to fit on the stack, so that's left to a check at run time.
+pub fn every_call_ends(
+  a: BigInt,
+  b: BigInt,
+  c: BigInt,
+  n: Int,
+  wide: i128,
+  text: Str,
+  error: bigint.Error,
+) {
   claim terminates
+  claim never panics except ["deep recursion"]
 
   _ = (a.add(b), a.sub(b), a.mul(b), a.neg(), a.abs(), a.compare(b), a.sign(), a.bit_length())
   _ = (a.bit_and(b), a.bit_or(b), a.bit_xor(b), a.bit_not(), BigInt(n), "{a}")
+  _ = (a == b, a.is_less(b), a.is_zero(), BigInt(wide), BigInt.read(text), "{error}")
   _ = a.div_rem_truncated(b) catch _ {}
   _ = a.div_rem_floored(b) catch _ {}
   _ = a.div_rem_euclidean(b) catch _ {}
