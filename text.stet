@@ -92,6 +92,9 @@ BigInt is Shown {
 // Formats such as JSON write a BigInt as its decimal text, so that no reader rounds it.
 pub BigInt is FromText {
   fn read(text: Str) -> BigInt? {
+    claim (result is not none) == is_numeral(text.bytes, 10)
+    claim if result is some(n) { n.value() == numeral_value(text.bytes, 10) }
+
     BigInt.parse(text) catch _ { none }
   }
 }

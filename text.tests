@@ -88,6 +88,11 @@ test "JSON holds a number as its text" {
   expect json.decode<Account>(json.encode(account)) == account
 }
 
+test "a long number comes back from JSON" (size: u8, seed: Int) {
+  account = Account { balance: samples.of_size(size, seed).number() }
+  expect json.decode<Account>(json.encode(account)) == account
+}
+
 test "JSON that doesn't hold a whole number is refused" {
   expect json.try_decode<Account>(`{"balance":"1.5"}`) is none
 }
