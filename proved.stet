@@ -1,6 +1,7 @@
 // Laws that are about several calls. Each is a function that makes the calls, and is proved to
 // return true. This file is only here for its proofs, and users can't import it.
 import ./bigint { BigInt }
+import ./magnitude/bitwise
 
 fn same(a: BigInt, b: BigInt) -> Bool {
   claim result == (a.value() == b.value())
@@ -33,6 +34,17 @@ pub fn reads_back_from_text(n: BigInt, radix: Int) -> Bool {
   claim succeeds and result
 
   same(BigInt.parse(n.to_radix(radix), radix), n) and same(BigInt.parse("{n}"), n)
+}
+
+// The claims on bits all rest on `word`, and would share a slip in it. This ties it to arithmetic.
+pub fn reads_a_bit_by_its_worth(n: BigInt, position: Int) -> Bool {
+  require position >= 0
+  claim succeeds and result
+
+  shifted = n.shr(position)
+  proof bitwise.bit_is_parity(n.value(), position, shifted.value())
+  is_odd = not shifted.div_rem_euclidean(BigInt(2)).remainder.is_zero()
+  n.has_bit(position) == is_odd
 }
 
 // Calls every operation, to prove that none of them can loop forever or panic. No recursion can be

@@ -95,6 +95,24 @@ pub proof fn flipping_negates(n: Int, position: Int) {
   if position > 0 { flipping_negates((n - low) / (1 << 64), position - 1) }
 }
 
+// A bit is set just if dividing by its worth, and rounding down, gives an odd quotient.
+pub proof fn bit_is_parity(n: Int, position: Int, quotient: Int) {
+  require position >= 0, quotient * (1 << position) <= n < (quotient + 1) * (1 << position)
+  claim ((word(n, position / 64) >> (position % 64)) & 1 == 1) == (quotient % 2 != 0)
+  decreases position
+
+  spec low = (n % (1 << 64) + (1 << 64)) % (1 << 64)
+  spec high = (n - low) / (1 << 64)
+  if position < 64 {
+    prove word(n, 0) == low
+    prove (u64(low) >> position) == quotient - high * (1 << (64 - position)) by { cases position }
+    prove ((u64(low) >> position) % 2 == 1) == (quotient % 2 != 0) by { cases position }
+  } else {
+    shift_of_sum(64, position - 64)
+    bit_is_parity(high, position - 64, quotient)
+  }
+}
+
 proof fn words_are_limbs(number: [u64], position: Int) {
   require position >= 0
   claim word(limbs.value(number), position) == (number.get(position) else 0)
