@@ -93,7 +93,6 @@ proof fn power_is_long(base: Int, bits: Int, exponent: Int) {
   require bits >= 0, exponent >= 0, base >= 1 << bits
   claim base.power(exponent) >= 1 << (bits * exponent)
 
-  shift_is_power(bits)
   shift_is_power(bits * exponent)
   power_of_power(2, bits, exponent)
   power_grows_with_base(1 << bits, base, exponent)
@@ -116,6 +115,7 @@ proof fn same_remainder(a: Int, b: Int, modulus: Int, times: Int, exponent: Int)
   claim (a.power(exponent) - b.power(exponent) % modulus) % modulus == 0
   claim 0 <= b.power(exponent) % modulus < modulus
 
+  // The difference is a whole number of moduli.
   prove a.power(exponent) - b.power(exponent) % modulus
     == (gap(a, b, modulus, times, exponent) + b.power(exponent) / modulus) * modulus
 }

@@ -105,8 +105,7 @@ pub proof fn bit_is_parity(n: Int, position: Int, quotient: Int) {
   spec high = (n - low) / (1 << 64)
   if position < 64 {
     prove word(n, 0) == low
-    prove (u64(low) >> position) == quotient - high * (1 << (64 - position)) by { cases position }
-    prove ((u64(low) >> position) % 2 == 1) == (quotient % 2 != 0) by { cases position }
+    prove (u64(low) >> position) == quotient - high * (1 << (64 - position))
   } else {
     shift_of_sum(64, position - 64)
     bit_is_parity(high, position - 64, quotient)

@@ -59,14 +59,14 @@ pub proof fn spelling_is_unique(a: [u8], b: [u8], radix: Int) {
 
   spec a_front = a[..a.size - 1]
   spec b_front = b[..b.size - 1]
-  if a.size > 1 { is_positive(a_front, radix) }
   if b.size > 1 { is_positive(b_front, radix) }
-  prove spelled(a_front, radix) == spelled(b_front, radix)
-  prove a[a.size - 1] == b[b.size - 1]
+
+  // The last digit is the remainder by the radix, and the others spell the quotient.
+  prove a[a.size - 1] == b[b.size - 1] and spelled(a_front, radix) == spelled(b_front, radix)
   if a.size > 1 { spelling_is_unique(a_front, b_front, radix) }
 }
 
-pub proof fn is_positive(digits: [u8], radix: Int) {
+proof fn is_positive(digits: [u8], radix: Int) {
   require radix >= 2, digits.size > 0, digits[0] != '0'
   claim spelled(digits, radix) > 0
   decreases digits.size

@@ -236,7 +236,6 @@ proof fn allowance_grows(smaller: Int, larger: Int) {
   if larger > 16 {
     if smaller > 16 { allowance_grows((smaller + 1) / 2, (larger + 1) / 2) }
     power_grows_with_exponent(2, doublings(smaller), doublings(larger))
-    power_grows_with_base(2, 3, doublings(larger))
   }
 }
 
@@ -252,8 +251,5 @@ proof fn covers_short_rows(size: Int) {
   claim allowance(size) >= (size + 1) * min(size + 1, karatsuba_threshold)
   decreases size
 
-  if size > 16 {
-    covers_a_level(size)
-    covers_short_rows((size + 1) / 2)
-  }
+  if size > 16 { covers_short_rows((size + 1) / 2) }
 }
