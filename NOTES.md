@@ -12,6 +12,9 @@
 5. A number comes back unchanged from text or a machine integer, and one that doesn't fit is never cut down to fit.
 6. An undefined operation returns an error, and never a crash or a made-up answer.
 7. Equal numbers are equal however they were reached, and comparison follows the number line.
+8. A number can grow as far as memory allows. No result that a BigInt could hold is refused as too large.
+9. Long operands are multiplied by Karatsuba's method, and not in quadratic time.
+10. A number prints in just one way: in lower case, with no "+", no leading zeros and no "-0".
 
 ## Other rules
 - 0 to the power 0 is 1, and any modular power with a modulus of 1 or -1 is 0.

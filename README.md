@@ -63,15 +63,19 @@ Memory is the only limit, and running out of it stops the program. `:too_large` 
 ## What's proved
 For numbers of every size, as long as memory lasts:
 - Sums, differences, products, powers, modular powers and comparisons give the mathematical answer. Karatsuba's method and the schoolbook's both give the exact product, so they agree.
+- `mul` never uses the schoolbook method on two operands of 24 limbs or more, even inside its recursion. If neither has more than 16 × 2^k limbs, it takes at most 600 × 3^k steps, so doubling the size triples the limit. A step is about one pass of a loop, as Stet's model counts them, and isn't a time.
 - Two BigInts are `==` just when they're the same integer, and the ring laws hold (proved.stet).
 - Under each kind of division, quotient times divisor plus remainder is the dividend. The remainder is smaller in size than the divisor, and is 0 or has the sign in the table.
 - A root is the true root rounded toward zero.
-- Shifts multiply or divide by a power of two, and every bit of an AND, OR, XOR or NOT is what two's complement gives.
+- Shifts multiply or divide by a power of two, and every bit of an AND, OR, XOR or NOT is what two's complement gives. `has_bit(n)` is true just when `shr(n)` is odd.
 - A conversion to a machine integer gives the same number if it fits, and otherwise fails.
-- `parse` accepts just a sign and digits as above, and returns the number that they spell. What's printed spells the number, and reads back as it.
-- A call fails just in the cases that the table names, such as a zero divisor, and otherwise succeeds. None loops forever, overflows or indexes out of range.
+- `parse` accepts just a sign and digits as above, and returns the number that they spell. With a valid radix, it fails with `:no_digits` if nothing follows the optional sign, and otherwise gives the offset of the first bad byte. The reader that JSON calls accepts the same decimal text.
+- What's printed is the number's one plain spelling: a `-` just if it's negative, and then lower-case digits with no needless zeros. It reads back as the same number.
+- A call fails just in the cases that the table names, such as a zero divisor, and otherwise succeeds. `shl` and `pow` only fail with `:too_large` if no BigInt could hold the result.
+- No call loops forever, overflows, indexes out of range or panics, unless it runs out of stack. That's proved for the calls that proved.stet lists, which are all of those above.
 
 ## What's only tested or checked at run time
-- Tests cover the error messages, which of its two errors `parse` gives for bad text and at what offset, that printing uses lower case with no `+` or leading zeros, and JSON.
-- Two facts are checked on every call: that a digit which `parse` has accepted is a digit, and that printed digits are ASCII. Stack depth is checked at run time too. Recursion grows only with the logarithm of a number's length.
-- Tests also compare the operations with machine integers, with a plain schoolbook product and with Stet's own `big`, and test/large.stet runs them on up to a million digits.
+- Tests cover the words of all ten errors, a number's round trip through JSON, and its use as a key.
+- The only limit on work that's proved is `mul`'s, which goes by the longer operand. On one size each, tests/work.tests limits the work of a product with one short operand, parsing, printing in a radix that's a power of two, and roots. Nothing checks the times in the table.
+- Stack depth is checked at run time. Recursion is meant to grow only with the logarithm of a number's length, but that isn't proved. Nor is any limit on memory.
+- Tests also compare the operations with machine integers, with a plain schoolbook product and with Stet's own `big`. test/large.stet runs them on a million digits, and a shift on a billion bits.
