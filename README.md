@@ -63,7 +63,7 @@ Memory is the only limit, and running out of it stops the program. `:too_large` 
 ## What's proved
 For numbers of every size, as long as memory lasts:
 - Sums, differences, products, powers, modular powers and comparisons give the mathematical answer. Karatsuba's method and the schoolbook's both give the exact product, so they agree.
-- `mul` never uses the schoolbook method on two operands of 24 limbs or more, even inside its recursion. If neither has more than 16 × 2^k limbs, it takes at most 600 × 3^k steps, so doubling the size triples the limit. A step is about one pass of a loop, as Stet's model counts them, and isn't a time.
+- `mul` never uses the schoolbook method on two operands of 24 limbs or more, even inside its recursion. If neither has more than 16 × 2^k limbs, it multiplies at most 256 × 3^k pairs of limbs, where the schoolbook method could need 256 × 4^k.
 - Two BigInts are `==` just when they're the same integer, and the ring laws hold (proved.stet).
 - Under each kind of division, quotient times divisor plus remainder is the dividend. The remainder is smaller in size than the divisor, and is 0 or has the sign in the table.
 - A root is the true root rounded toward zero.
@@ -76,6 +76,6 @@ For numbers of every size, as long as memory lasts:
 
 ## What's only tested or checked at run time
 - Tests cover the words of all ten errors, a number's round trip through JSON, and its use as a key.
-- The only limit on work that's proved is `mul`'s, which goes by the longer operand. On one size each, tests/work.tests limits the work of a product with one short operand, parsing, printing in a radix that's a power of two, and roots. Nothing checks the times in the table.
+- The only limit on work that's proved is `mul`'s. It goes by the longer operand, and counts the calls of `multiply_add`, but not the sums and copies around them. On one size each, tests/work.tests limits all the work of a long product, a product with one short operand, parsing, printing in a radix that's a power of two, and roots. Nothing checks the times in the table.
 - Stack depth is checked at run time. Recursion is meant to grow only with the logarithm of a number's length, but that isn't proved. Nor is any limit on memory.
 - Tests also compare the operations with machine integers, with a plain schoolbook product and with Stet's own `big`. test/large.stet runs them on a million digits, and a shift on a billion bits.

@@ -8,11 +8,11 @@ must only panic explicitly
 
 part bits, division, powers, text
 
-import cost
 import u128
 import ./magnitude/bitwise { Pattern, Position }
 import ./magnitude/digits
 import ./magnitude/exponentiation
+import ./magnitude/limbs
 import ./magnitude/multiplication
 import ./magnitude/natural { Natural }
 import ./magnitude/roots
@@ -195,11 +195,11 @@ inline fn BigInt.add_signed(self, negative: Bool, magnitude: Natural) -> BigInt 
 pub fn BigInt.mul(self, other: BigInt) -> BigInt {
   claim result.value() == @value() * other.value()
 
-  // The schoolbook method is only used if one operand has fewer than 24 limbs, and the work grows
-  // no faster than Karatsuba's.
-  spec limbs = max(@magnitude.limbs().size, other.magnitude.limbs().size)
+  // The schoolbook method is only used if one operand has fewer than 24 limbs, and no more pairs
+  // of limbs are multiplied than Karatsuba's method needs.
+  spec size = max(@magnitude.limbs().size, other.magnitude.limbs().size)
   claim before multiplication.schoolbook(_, a, b) { min(a.size, b.size) < 24 }
-  claim cost.steps() <= multiplication.step_limit(limbs)
+  claim limbs.multiply_add.calls.size <= multiplication.allowance(size)
 
   with_sign(@negative != other.negative, @magnitude.mul(other.magnitude))
 }

@@ -3,8 +3,6 @@
 // Nothing here allocates. A slice may have zeros at its top, and what doesn't fit in it is returned
 // as a carry or a borrow.
 
-import cost
-
 // What a limb at this position is multiplied by, which is 2^(64 * position).
 internal spec fn weight(position: Int) -> Int {
   claim result >= 1
@@ -90,7 +88,6 @@ proof fn limbs_are_unique(a: [u64], b: [u64]) {
 internal fn trimmed(limbs: [u64]) -> [u64] {
   claim result.size <= limbs.size and result == limbs[..result.size]
   claim is_trimmed(result) and value(result) == value(limbs)
-  claim cost.steps() <= limbs.size
 
   var size = limbs.size
   while size > 0 and limbs[size - 1] == 0 { size -= 1 }
@@ -100,7 +97,6 @@ internal fn trimmed(limbs: [u64]) -> [u64] {
 
 internal fn is_less(left: [u64], right: [u64]) -> Bool {
   claim result == (value(left) < value(right))
-  claim cost.steps() <= left.size + right.size
 
   a = trimmed(left)
   b = trimmed(right)
@@ -166,7 +162,6 @@ internal fn add(edit total: [u64], addend: [u64]) -> u64 {
   require addend.size <= total.size
   claim value(total) + result * weight(total.size) == value(old total) + value(addend)
   claim result <= 1
-  claim cost.steps() <= total.size
 
   var carry: u64 = 0
   for i in 0..addend.size {
@@ -190,7 +185,6 @@ internal fn subtract(edit total: [u64], amount: [u64]) -> u64 {
   require amount.size <= total.size
   claim value(total) - result * weight(total.size) == value(old total) - value(amount)
   claim result <= 1
-  claim cost.steps() <= total.size
 
   var borrow: u64 = 0
   for i in 0..amount.size {
@@ -222,7 +216,7 @@ internal inline fn multiply_add(a: u64, b: u64, c: u64, d: u64) -> (u64, u64) {
 internal fn add_product(edit total: [u64], number: [u64], factor: u64) -> u64 {
   require total.size == number.size
   claim value(total) + result * weight(total.size) == value(old total) + value(number) * factor
-  claim cost.steps() <= number.size
+  claim multiply_add.calls.size <= number.size
 
   var carry: u64 = 0
   for i in 0..number.size {

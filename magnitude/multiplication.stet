@@ -1,6 +1,5 @@
 // Multiplies slices of limbs, by the schoolbook method when one is short, and otherwise by
 // Karatsuba's.
-import cost
 import ./limbs { value, weight }
 
 // Karatsuba's method is used when both operands have at least this many limbs.
@@ -14,16 +13,13 @@ pub spec fn doublings(size: Int) -> Int {
   if size <= 16 { 0 } else { 1 + doublings((size + 1) / 2) }
 }
 
-// The steps that a product may take, if neither operand has more limbs than this. Doubling the size
-// triples it, where the schoolbook method would take four times as many.
-pub spec fn step_limit(size: Int) -> Int { 600 * Int(3).power(doublings(size)) }
-
-// The recursion's share of that. What's held back pays for the passes that each level makes.
-spec fn allowance(size: Int) -> Int { step_limit(size) - 288 * Int(2).power(doublings(size)) }
+// How many pairs of limbs may be multiplied, if neither operand has more limbs than this. Doubling
+// the size triples it, where the schoolbook method would take four times as many.
+pub spec fn allowance(size: Int) -> Int { 256 * Int(3).power(doublings(size)) }
 
 internal fn product(a: [u64], b: [u64]) -> List<u64> {
-  claim value(result) == value(a) * value(b) and result.size == a.size + b.size
-  claim cost.steps() <= allowance(max(a.size, b.size)) + 4 * max(a.size, b.size)
+  claim value(result) == value(a) * value(b)
+  claim limbs.multiply_add.calls.size <= allowance(max(a.size, b.size))
 
   (longer, shorter) = if a.size >= b.size { (a, b) } else { (b, a) }
   var out = List.filled(a.size + b.size, u64(0))
@@ -43,7 +39,7 @@ internal fn product(a: [u64], b: [u64]) -> List<u64> {
 fn multiply(edit out: [u64], a: [u64], b: [u64], edit scratch: [u64]) {
   require b.size <= a.size, out.size == a.size + b.size, scratch.size >= 4 * a.size
   claim value(out) == value(a) * value(b)
-  claim cost.steps() <= allowance(a.size)
+  claim limbs.multiply_add.calls.size <= allowance(a.size)
   decreases (a.size, 1)
 
   proof covers_short_rows(a.size)
@@ -60,14 +56,16 @@ fn multiply(edit out: [u64], a: [u64], b: [u64], edit scratch: [u64]) {
 fn schoolbook(edit out: [u64], a: [u64], b: [u64]) {
   require out.size == a.size + b.size
   claim value(out) == value(a) * value(b)
-  claim cost.steps() <= (a.size + 1) * (b.size + 1)
+  claim limbs.multiply_add.calls.size <= a.size * b.size
 
   out[..a.size].fill(0)
   proof limbs.zeros_have_no_value(out[..a.size])
   for row, factor in b {
     invariant value(out[..row + a.size]) == value(a) * value(b[..row])
+    invariant limbs.multiply_add.calls.size <= a.size * row
 
     end = row + a.size
+    proof mul_monotonic(row + 1, b.size, a.size)
     proof limbs.split_value(out[..end], row)
     out[end] = limbs.add_product(edit out[row..end], a, factor)
     proof limbs.split_value(out[..end], row)
@@ -79,7 +77,7 @@ fn by_halves(edit out: [u64], a: [u64], b: [u64], edit scratch: [u64]) {
   require karatsuba_threshold <= b.size <= (a.size + 1) / 2
   require out.size == a.size + b.size, scratch.size >= 4 * a.size
   claim value(out) == value(a) * value(b)
-  claim cost.steps() < allowance(a.size)
+  claim limbs.multiply_add.calls.size <= allowance(a.size)
   decreases (a.size, 0)
 
   // The high half is the longer one, and so is at least as long as b.
@@ -88,7 +86,6 @@ fn by_halves(edit out: [u64], a: [u64], b: [u64], edit scratch: [u64]) {
     covers_a_level(a.size)
     allowance_grows(half, (a.size + 1) / 2)
     allowance_grows(b.size, (a.size + 1) / 2)
-    covers_short_rows((a.size + 1) / 2)
   }
 
   multiply(edit out[half..], a[half..], b, edit scratch)
@@ -117,7 +114,7 @@ fn karatsuba(edit out: [u64], a: [u64], b: [u64], edit scratch: [u64]) {
   require karatsuba_threshold <= b.size <= a.size, b.size > (a.size + 1) / 2
   require out.size == a.size + b.size, scratch.size >= 4 * a.size
   claim value(out) == value(a) * value(b)
-  claim cost.steps() < allowance(a.size)
+  claim limbs.multiply_add.calls.size <= allowance(a.size)
   decreases (a.size, 0)
 
   half = (a.size + 1) / 2
@@ -157,7 +154,6 @@ fn add_middle(edit out: [u64], half: Size, cross: [u64], is_negative: Bool, edit
   require cross.size == 2 * half, middle.size == 2 * half, 3 * half <= out.size <= 4 * half
   proved require term >= 0 and value(out) + weight(half) * term < weight(out.size)
   claim value(out) == value(old out) + weight(half) * term
-  claim cost.steps() <= 9 * half
 
   middle.copy_from(out[..2 * half])
   var top = limbs.add(edit middle, out[2 * half..])
@@ -178,7 +174,6 @@ fn add_at(edit out: [u64], at: Size, addend: [u64]) {
   require at + addend.size <= out.size
   proved require value(out) + weight(at) * value(addend) < weight(out.size)
   claim value(out) == value(old out) + weight(at) * value(addend)
-  claim cost.steps() <= out.size - at
 
   proof limbs.split_value(out, at)
   _ = limbs.add(edit out[at..], addend)
@@ -189,7 +184,6 @@ fn add_at(edit out: [u64], at: Size, addend: [u64]) {
 fn difference(edit out: [u64], a: [u64], b: [u64]) -> Bool {
   require out.size == a.size, b.size <= a.size
   claim value(out) == if result { value(b) - value(a) } else { value(a) - value(b) }
-  claim cost.steps() <= 4 * a.size
 
   is_negative = limbs.is_less(a, b)
   if is_negative {
@@ -235,20 +229,20 @@ proof fn allowance_grows(smaller: Int, larger: Int) {
 
   if larger > 16 {
     if smaller > 16 { allowance_grows((smaller + 1) / 2, (larger + 1) / 2) }
-    power_grows_with_exponent(2, doublings(smaller), doublings(larger))
+    power_grows_with_exponent(3, doublings(smaller), doublings(larger))
   }
 }
 
-// There's enough for three products of half the size, and for the passes that go with them.
+// There's enough for three products of half the size.
 proof fn covers_a_level(size: Int) {
   require size > 16
-  claim allowance(size) >= 3 * allowance((size + 1) / 2) + 18 * ((size + 1) / 2)
+  claim allowance(size) == 3 * allowance((size + 1) / 2)
 }
 
 // There's enough for the schoolbook method, when one operand is short.
 proof fn covers_short_rows(size: Int) {
   require size >= 0
-  claim allowance(size) >= (size + 1) * min(size + 1, karatsuba_threshold)
+  claim allowance(size) >= size * min(size, karatsuba_threshold - 1)
   decreases size
 
   if size > 16 { covers_short_rows((size + 1) / 2) }

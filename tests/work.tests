@@ -7,6 +7,14 @@ import ../samples
 
 fn at_most(time: Duration) -> tasks.Limits { tasks.Limits { cpu: :total(time) } }
 
+// The claims of `mul` only count products of limbs. This counts the sums and copies too.
+test "a long product doesn't take quadratic time" {
+  (first, second) = (samples.of_size(10_000, 1), samples.of_size(10_000, 2))
+  (a, b) = (first.number(), second.number())
+  product = tasks.isolated(limits: at_most(350ms), () => a.mul(b))
+  expect product == samples.from_reference(first.reference().mul(second.reference()))
+}
+
 test "a short operand isn't padded to the length of a long one" {
   long = samples.of_size(10_000, 1)
   short = samples.of_size(30, 2)
