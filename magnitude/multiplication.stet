@@ -227,10 +227,7 @@ proof fn allowance_grows(smaller: Int, larger: Int) {
   claim doublings(smaller) <= doublings(larger) and allowance(smaller) <= allowance(larger)
   decreases larger
 
-  if larger > 16 {
-    if smaller > 16 { allowance_grows((smaller + 1) / 2, (larger + 1) / 2) }
-    power_grows_with_exponent(3, doublings(smaller), doublings(larger))
-  }
+  if smaller > 16 { allowance_grows((smaller + 1) / 2, (larger + 1) / 2) }
 }
 
 // There's enough for three products of half the size.
