@@ -15,6 +15,7 @@
 8. A number can grow as far as memory allows. No result that a BigInt could hold is refused as too large.
 9. Long operands are multiplied by Karatsuba's method, and not in quadratic time.
 10. A number prints in just one way: in lower case, with no "+", no leading zeros and no "-0".
+11. A number holds memory in proportion to its own size, however long the operands that it came from.
 
 ## Other rules
 - 0 to the power 0 is 1, and any modular power with a modulus of 1 or -1 is 0.

@@ -1,7 +1,7 @@
 // Loops over limbs, which are the digits of a number in base 2^64, with the lowest first.
 //
-// Nothing here allocates. A slice may have zeros at its top, and what doesn't fit in it is returned
-// as a carry or a borrow.
+// Only `shorten` allocates. A slice may have zeros at its top, and what doesn't fit in it is
+// returned as a carry or a borrow.
 
 // What a limb at this position is multiplied by, which is 2^(64 * position).
 internal spec fn weight(position: Int) -> Int {
@@ -93,6 +93,14 @@ internal fn trimmed(limbs: [u64]) -> [u64] {
   while size > 0 and limbs[size - 1] == 0 { size -= 1 }
 
   limbs[..size]
+}
+
+// Cuts a list down to this size. `truncate` alone would keep all of its memory, so a small result
+// would cost as much as the long operands that it came from, for as long as the user kept it.
+internal inline fn shorten(edit limbs: List<u64>, size: Size) {
+  is_mostly_spare = size < limbs.size / 2
+  limbs.truncate(size)
+  if is_mostly_spare { limbs.shrink_to_fit() }
 }
 
 internal fn is_less(left: [u64], right: [u64]) -> Bool {

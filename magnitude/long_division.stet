@@ -16,7 +16,7 @@ internal fn divide(dividend: [u64], divisor: [u64]) -> (List<u64>, List<u64>) {
   var rest = shifts.left(dividend, scale)
   proof scaling_leaves_room(dividend, divisor, scale, rest, scaled)
   quotient = divide_scaled(edit rest, scaled[..divisor.size])
-  rest.truncate(divisor.size)
+  limbs.shorten(edit rest, divisor.size)
 
   // Scaling leaves the quotient as it was, but the remainder has to be scaled back.
   prove value(rest) == (value(dividend) - value(quotient) * value(divisor)) * (1 << scale)

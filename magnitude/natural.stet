@@ -56,7 +56,8 @@ pub inline fn Natural.from_u64(n: u64) -> Natural {
 pub fn Natural.from_limbs(take all: List<u64>) -> Natural {
   claim result.value() == limbs.value(all)
 
-  all.truncate(limbs.trimmed(all).size)
+  size = limbs.trimmed(all).size
+  limbs.shorten(edit all, size)
 
   match all {
     [] => Natural.from_u64(0)
