@@ -66,6 +66,7 @@ For numbers of every size, as long as memory lasts:
 - `mul` never uses the schoolbook method on two operands of 24 limbs or more, even inside its recursion. If neither has more than 16 × 2^k limbs, it multiplies at most 256 × 3^k pairs of limbs, where the schoolbook method could need 256 × 4^k.
 - Two BigInts are `==` just when they're the same integer, and the ring laws hold (proved.stet).
 - Under each kind of division, quotient times divisor plus remainder is the dividend. The remainder is smaller in size than the divisor, and is 0 or has the sign in the table.
+- Long division's estimate of each limb of the quotient is corrected at most twice from the top limbs, and at most once at full length, so no rare operand can stall it there.
 - A root is the true root rounded toward zero.
 - Shifts multiply or divide by a power of two, and every bit of an AND, OR, XOR or NOT is what two's complement gives. `has_bit(n)` is true just when `shr(n)` is odd.
 - A conversion to a machine integer gives the same number if it fits, and otherwise fails.
@@ -76,7 +77,7 @@ For numbers of every size, as long as memory lasts:
 
 ## What's only tested or checked at run time
 - Tests cover the words of all ten errors, a number's round trip through JSON, and its use as a key.
-- The only limit on work that's proved is `mul`'s. It goes by the longer operand, and counts the calls of `multiply_add`, but not the sums and copies around them. On one size each, tests/work.tests limits all the work of a long product, a product with one short operand, parsing, printing in a radix that's a power of two, and roots. Nothing checks the times in the table.
+- The only limit that's proved on a whole call's work is `mul`'s. It goes by the longer operand, and counts the calls of `multiply_add`, but not the sums and copies around them. On one size each, tests/work.tests limits all the work of a long product, a product with one short operand, parsing, printing in a radix that's a power of two, and roots. Nothing checks the times in the table.
 - Stack depth is checked at run time. Recursion is meant to grow only with the logarithm of a number's length, but that isn't proved.
 - No limit on memory is proved. tests/memory.tests checks that each operation's result holds memory in proportion to its own size, and not to its operands'.
 - Tests also compare the operations with machine integers, with a plain schoolbook product and with Stet's own `big`. test/large.stet runs them on a million digits, and a shift on a billion bits.

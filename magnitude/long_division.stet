@@ -4,6 +4,12 @@ import u128 { U128 }
 import ./limbs { is_trimmed, value, weight }
 import ./shifts
 
+// Long division's estimates are only close if the divisor's top bit is set. Otherwise its answers
+// would still be right, but correcting one estimate could take up to 2^64 passes.
+spec fn has_top_bit(divisor: [u64]) -> Bool {
+  divisor.size > 0 and divisor[divisor.size - 1] >= 1 << 63
+}
+
 // Returns the quotient and the remainder.
 internal fn divide(dividend: [u64], divisor: [u64]) -> (List<u64>, List<u64>) {
   require 2 <= divisor.size <= dividend.size, divisor[divisor.size - 1] != 0
@@ -15,6 +21,7 @@ internal fn divide(dividend: [u64], divisor: [u64]) -> (List<u64>, List<u64>) {
   scaled = shifts.left(divisor, scale)
   var rest = shifts.left(dividend, scale)
   proof scaling_leaves_room(dividend, divisor, scale, rest, scaled)
+  proof scaling_sets_top_bit(divisor, scale, scaled[..divisor.size])
   quotient = divide_scaled(edit rest, scaled[..divisor.size])
   limbs.shorten(edit rest, divisor.size)
 
@@ -45,7 +52,7 @@ internal fn divide_by_limb(edit number: [u64], divisor: u64) -> u64 {
 fn divide_scaled(edit rest: [u64], divisor: [u64]) -> List<u64> {
   spec size = divisor.size
   require 2 <= divisor.size <= rest.size
-  proved require value(rest[rest.size - size..]) < value(divisor)
+  proved require has_top_bit(divisor) and value(rest[rest.size - size..]) < value(divisor)
   claim value(result) * value(divisor) + value(rest[..size]) == value(old rest)
   claim value(rest[..size]) < value(divisor)
 
@@ -71,8 +78,11 @@ fn divide_scaled(edit rest: [u64], divisor: [u64]) -> List<u64> {
 fn quotient_limb(top: u64, edit window: [u64], divisor: [u64]) -> u64 {
   spec whole = value(old window) + top * weight(divisor.size)
   require divisor.size >= 2, window.size == divisor.size
-  proved require whole < value(divisor) * (1 << 64)
+  proved require has_top_bit(divisor) and whole < value(divisor) * (1 << 64)
   claim result * value(divisor) + value(window) == whole and value(window) < value(divisor)
+
+  // The estimate is corrected at most once.
+  claim limbs.add.calls.size <= 1
 
   var quotient = estimate(top, window, divisor)
 
@@ -83,6 +93,8 @@ fn quotient_limb(top: u64, edit window: [u64], divisor: [u64]) -> u64 {
 
     // The quotient is never too low.
     invariant whole < (quotient + 1) * value(divisor)
+    invariant (quotient + limbs.add.calls.size - 1) * value(divisor) <= whole
+    invariant limbs.add.calls.size <= 1
     decreases quotient
 
     quotient -= 1
@@ -93,12 +105,12 @@ fn quotient_limb(top: u64, edit window: [u64], divisor: [u64]) -> u64 {
 }
 
 // Estimates a limb of the quotient from the three top limbs of the dividend and the two of the
-// divisor. It's never too low, and if the divisor's top bit is set, it's at most 1 too high.
+// divisor. It's never too low, and at most 1 too high.
 inline fn estimate(top: u64, window: [u64], divisor: [u64]) -> u64 {
   spec whole = value(window) + top * weight(divisor.size)
   require divisor.size >= 2, window.size == divisor.size
-  proved require whole < value(divisor) * (1 << 64)
-  claim whole < (result + 1) * value(divisor)
+  proved require has_top_bit(divisor) and whole < value(divisor) * (1 << 64)
+  claim (result - 1) * value(divisor) <= whole < (result + 1) * value(divisor)
 
   last = divisor.size - 1
   if top >= divisor[last] { return u64.max_value() }
@@ -112,6 +124,7 @@ inline fn estimate(top: u64, window: [u64], divisor: [u64]) -> u64 {
       weight(last - 1),
     )
     mul_monotonic(leading.value() * weight(last - 1), value(divisor), quotient + 1)
+    top_limbs_are_enough(top, window, divisor, quotient)
   }
 
   quotient
@@ -120,12 +133,16 @@ inline fn estimate(top: u64, window: [u64], divisor: [u64]) -> u64 {
 inline fn divide_three_by_two(top: u64, middle: u64, low: u64, divisor: U128) -> u64 {
   spec whole = top * (1 << 128) + middle * (1 << 64) + low
   require top < divisor.high
-  claim whole < (result + 1) * divisor.value()
+  proved require divisor.high >= 1 << 63
+  claim result * divisor.value() <= whole < (result + 1) * divisor.value()
 
   (first_guess, first_remainder) = top.div_wide(middle, divisor.high)
   var quotient = first_guess, remainder = first_remainder
   while U128 { high: remainder, low }.less(u128.mul_wide(quotient, divisor.low)) {
     invariant quotient * divisor.high + remainder == top * (1 << 64) + middle
+
+    // The first guess is corrected at most twice.
+    invariant first_guess - 2 <= quotient <= first_guess
     decreases quotient
 
     quotient -= 1
@@ -142,6 +159,27 @@ proof fn top_two_limbs(number: [u64]) {
   spec leading = number[below + 1] * (1 << 64) + number[below]
   claim leading * weight(below) <= value(number) < (leading + 1) * weight(below)
   claim weight(number.size) == (1 << 128) * weight(below)
+}
+
+// If the top two limbs of the divisor go this many times into the top three of the dividend, all of
+// it goes in at most one time fewer.
+proof fn top_limbs_are_enough(top: u64, window: [u64], divisor: [u64], quotient: u64) {
+  require divisor.size >= 2, window.size == divisor.size, has_top_bit(divisor)
+
+  spec below = divisor.size - 2
+  spec top_two = divisor[below + 1] * (1 << 64) + divisor[below]
+  spec top_three = top * (1 << 128) + window[below + 1] * (1 << 64) + window[below]
+
+  require quotient * top_two <= top_three
+
+  claim (quotient - 1) * value(divisor) <= value(window) + top * weight(divisor.size)
+
+  top_two_limbs(window)
+  top_two_limbs(divisor)
+  if quotient > 0 {
+    mul_monotonic(value(divisor), (top_two + 1) * weight(below), quotient - 1)
+    mul_monotonic((quotient - 1) * (top_two + 1), top_three, weight(below))
+  }
 }
 
 // The scaled divisor has no more limbs than before, and is more than the top of the scaled
@@ -169,4 +207,14 @@ proof fn scaling_leaves_room(
   limbs.split_value(rest, at)
   limbs.weight_of_sum(at, last)
   prove value(rest[at..]) * weight(at) < weight(last) * (1 << scale) * weight(at)
+}
+
+proof fn scaling_sets_top_bit(divisor: [u64], scale: Int, scaled: [u64]) {
+  require divisor.size > 0, 0 <= scale < 64, divisor[divisor.size - 1] >= 1 << (63 - scale)
+  require scaled.size == divisor.size, value(scaled) == value(divisor) * (1 << scale)
+  claim has_top_bit(scaled)
+
+  spec last = divisor.size - 1
+  prove value(divisor) >= (1 << (63 - scale)) * weight(last)
+  prove value(scaled) >= (1 << 63) * weight(last)
 }
