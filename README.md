@@ -71,12 +71,12 @@ For numbers of every size, as long as memory lasts:
 - Shifts multiply or divide by a power of two, and every bit of an AND, OR, XOR or NOT is what two's complement gives. `has_bit(n)` is true just when `shr(n)` is odd.
 - A conversion to a machine integer gives the same number if it fits, and otherwise fails.
 - `parse` accepts just a sign and digits as above, and returns the number that they spell. With a valid radix, it fails with `:no_digits` if nothing follows the optional sign, and otherwise gives the offset of the first bad byte. The reader that JSON calls accepts the same decimal text.
-- What's printed is the number's one plain spelling: a `-` just if it's negative, and then lower-case digits with no needless zeros. It reads back as the same number.
+- What's printed is the number's one plain spelling: a `-` just if it's negative, and then lower-case digits with no needless zeros. It reads back as the same number, and so does its JSON.
 - A call fails just in the cases that the table names, such as a zero divisor, and otherwise succeeds. `shl` and `pow` only fail with `:too_large` if no BigInt could hold the result.
 - No call loops forever, overflows, indexes out of range or panics, unless it runs out of stack. That's proved for the calls that proved.stet lists, which are all of those above.
 
 ## What's only tested or checked at run time
-- Tests cover the words of all ten errors, a number's round trip through JSON, and its use as a key.
+- Tests cover the words of all ten errors, and a number's use as a key.
 - The only limit that's proved on a whole call's work is `mul`'s. It goes by the longer operand, and counts the calls of `multiply_add`, but not the sums and copies around them. On one size each, tests/work.tests limits all the work of a long product, a product with one short operand, parsing, printing in a radix that's a power of two, and roots. Nothing checks the times in the table.
 - Stack depth is checked at run time. Recursion is meant to grow only with the logarithm of a number's length, but that isn't proved.
 - No limit on memory is proved. tests/memory.tests checks that each operation's result holds memory in proportion to its own size, and not to its operands'.

@@ -1,5 +1,6 @@
 // Laws that are about several calls. Each is a function that makes the calls, and is proved to
 // return true. This file is only here for its proofs, and users can't import it.
+import json
 import ./bigint { BigInt }
 import ./magnitude/bitwise
 
@@ -34,6 +35,12 @@ pub fn reads_back_from_text(n: BigInt, radix: Int) -> Bool {
   claim succeeds and result
 
   same(BigInt.parse(n.to_radix(radix), radix), n) and same(BigInt.parse("{n}"), n)
+}
+
+pub fn reads_back_from_json(n: BigInt) -> Bool {
+  claim result
+
+  json.try_decode<BigInt>(json.encode(n)) == n
 }
 
 // The claims on bits all rest on `word`, and would share a slip in it. This ties it to arithmetic.

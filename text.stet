@@ -84,6 +84,9 @@ BigInt is Shown {
   fn text(self) -> Text {
     claim is_numeral(result.bytes, 10) and numeral_value(result.bytes, 10) == @value()
     claim is_printed_form(result.bytes, @value(), 10)
+    claim result.bytes == @printed() by {
+      printed_form_is_unique(result.bytes, @printed(), @value(), 10)
+    }
 
     @numeral(10)
   }
@@ -91,9 +94,22 @@ BigInt is Shown {
 
 // Formats such as JSON write a BigInt as its decimal text, so that no reader rounds it.
 pub BigInt is FromText {
+  // A proof that a number reads back from a format goes by this.
+  spec fn printed(self) -> List<u8> {
+    claim is_printed_form(result, @value(), 10)
+    claim is_utf8(result) by { utf8_ascii(result) }
+
+    if @negative { ['-'] + digits.decimal(-@value()) } else { digits.decimal(@value()) }
+  }
+
   fn read(text: Str) -> BigInt? {
     claim (result is not none) == is_numeral(text.bytes, 10)
     claim if result is some(n) { n.value() == numeral_value(text.bytes, 10) }
+    claim every n: BigInt {
+      if text.bytes == n.printed() { result == n }
+    } by {
+      if result is some(found) { equality_is_by_value(found, n) }
+    }
 
     BigInt.parse(text) catch _ { none }
   }

@@ -66,6 +66,16 @@ pub proof fn spelling_is_unique(a: [u8], b: [u8], radix: Int) {
   if a.size > 1 { spelling_is_unique(a_front, b_front, radix) }
 }
 
+// The canonical decimal digits of a number that isn't negative.
+pub spec fn decimal(n: Int) -> List<u8> {
+  claim are_canonical(result, 10) and spelled(result, 10) == max(n, 0)
+  claim every byte in result { '0' <= byte <= '9' }
+  decreases n
+
+  last = u8('0' + max(n, 0) % 10)
+  if n < 10 { [last] } else { decimal(n / 10) + [last] }
+}
+
 proof fn is_positive(digits: [u8], radix: Int) {
   require radix >= 2, digits.size > 0, digits[0] != '0'
   claim spelled(digits, radix) > 0
