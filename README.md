@@ -77,7 +77,7 @@ For numbers of every size, as long as memory lasts:
 
 ## What's only tested or checked at run time
 - Tests cover the words of all ten errors, and a number's use as a key.
-- The only limit that's proved on a whole call's work is `mul`'s. It goes by the longer operand, and counts the calls of `multiply_add`, but not the sums and copies around them. On one size each, tests/work.tests limits all the work of a long product, a product with one short operand, parsing, printing in a radix that's a power of two, and roots. Nothing checks the times in the table.
+- The only limit that's proved on a whole call's work is `mul`'s. It goes by the longer operand, and counts the calls of `multiply_add`, but not the sums and copies around them. On one size each, tests/work.tests limits all the work of a long product, a product with one short operand, division, powers, roots, parsing, printing, sums, shifts, AND, OR, XOR and NOT. Nothing checks the times in the table.
 - Stack depth is checked at run time. Recursion is meant to grow only with the logarithm of a number's length, but that isn't proved.
 - No limit on memory is proved. tests/memory.tests checks that each operation's result holds memory in proportion to its own size, and not to its operands'.
 - Tests also compare the operations with machine integers, with a plain schoolbook product and with Stet's own `big`. test/large.stet runs them on a million digits, and a shift on a billion bits.

@@ -41,3 +41,31 @@ test "a root takes only a few of Newton's steps at its full size" {
   root = tasks.isolated(limits: at_most(25ms), () => number.root(degree))
   expect not number.is_less(root.pow(degree)) and number.is_less(root.add(BigInt(1)).pow(degree))
 }
+
+test "division and decimal printing go a limb at a time, and not a bit or a digit" {
+  (first, second) = (samples.of_size(2000, 1), samples.of_size(1000, 2))
+  (a, b) = (first.number(), second.number())
+  division = tasks.isolated(limits: at_most(40ms), () => a.div_rem_floored(b))
+  expect division.quotient.mul(b).add(division.remainder) == a
+  expect tasks.isolated(limits: at_most(90ms), () => "{a}") == first.reference().decimal()
+}
+
+test "powers are found by repeated squaring" {
+  (three, prime) = (BigInt(3), BigInt(1_000_003))
+  power = tasks.isolated(limits: at_most(25ms), () => three.pow(100_000))
+
+  // By Fermat's little theorem, adding a multiple of prime - 1 to the exponent changes nothing.
+  exponent = samples.of_size(1000, 1).number().abs().mul(prime.sub(BigInt(1))).add(BigInt(100_000))
+  reduced = tasks.isolated(limits: at_most(10ms), () => three.pow_mod(exponent, prime))
+  expect reduced == power.div_rem_euclidean(prime).remainder
+}
+
+test "sums, shifts and bit operations take linear time" {
+  a = samples.of_size(2000, 1).number().mul(BigInt(each(1, -1)))
+  b = samples.of_size(2000, 2).number().mul(BigInt(each(1, -1)))
+  expect tasks.isolated(limits: at_most(1ms), () => {
+    a.add(b).sub(a.bit_and(b)) == a.bit_or(b)
+      and a.bit_xor(b).bit_xor(b.bit_not()) == a.bit_not()
+      and a.shl(64_001).shr(64_001) == a
+  })
+}
