@@ -3,6 +3,8 @@
 ## Open questions about the spec
 - A modular power with a negative exponent has a meaning when the base has an inverse. SPEC.md doesn't mention inverses, so every negative exponent is an error.
 - SPEC.md doesn't give the sign of a modular power. It's the Euclidean remainder, which is never negative, even for a negative modulus.
+- SPEC.md doesn't mention JSON. A BigInt is only read from a string, so `"12"` is accepted and `12` is refused. Stet's own i128 and big.Integer accept both. Should this?
+- Should a power or a shift that's far beyond any real memory return an error? Only those past the limit for `:too_large` below do. `BigInt(1).shl(1 << 54)` stops the program for lack of memory, and `BigInt(3).pow(1 << 54)` computes for as long as it's let, though neither result could be held. A limit that the caller passes would cover them.
 
 ## Rules that must always hold
 1. A sum, a difference, a product or a power is exact at every size, so the ring laws hold, and Karatsuba's method gives the schoolbook answer.

@@ -46,7 +46,7 @@ demo/main.stet totals a ledger and makes an exact orientation test.
 | `has_bit(n)` | Tests one bit of that form | `:negative_shift` |
 | `bit_length()` | Counts the bits of the absolute value | |
 
-Each failure is a case of `bigint.Error`. A BigInt can be the key of a Map or a Set, and JSON holds one as its decimal text. In your own claims, `n.value()` is the integer that it stands for.
+Each failure is a case of `bigint.Error`. A BigInt can be the key of a Map or a Set, and JSON holds one as its decimal text, in quotes. In your own claims, `n.value()` is the integer that it stands for.
 
 ## Speed and size
 A number is a sign and a list of 64-bit limbs, and one below 2^128 isn't kept on the heap. Karatsuba's method is used from 24 limbs, which is about 460 digits. Division and printing take quadratic time, except for printing in a radix that's a power of two. These times are from one core of an x86-64 server, and bench/main.stet measures sizes up to 19,000 digits.
@@ -58,7 +58,9 @@ A number is a sign and a list of 64-bit limbs, and one below 2^128 isn't kept on
 | 19,000 | 0.2 ms | 0.9 ms | 0.3 ms | 0.6 ms |
 | 1,000,000 | 0.1 s | 2.5 s | 0.1 s | 1.3 s |
 
-Memory is the only limit, and running out of it stops the program. `:too_large` is just for a result that no machine could hold. So if text, an exponent or a shift's count comes from a stranger, limit it yourself.
+For a power of two, use `shl`, which takes linear time where `pow` multiplies. `has_bit` of a negative number scans the zeros at its low end on each call.
+
+Memory is the only limit, and running out of it stops the program. `:too_large` is just for a result that no machine could hold, and doesn't catch all of those. A huge power in effect never ends. So if text, JSON, an exponent or a shift's count comes from a stranger, limit it yourself.
 
 ## What's proved
 For numbers of every size, as long as memory lasts:

@@ -97,6 +97,11 @@ test "JSON that doesn't hold a whole number is refused" {
   expect json.try_decode<Account>(`{"balance":"1.5"}`) is none
 }
 
+test "JSON has to have a number in quotes" {
+  expect json.try_decode<Account>(`{"balance":"12"}`) == Account { balance: BigInt(12) }
+  expect json.try_decode<Account>(`{"balance":12}`) is none
+}
+
 // Each cut is rounded up, so after eight of them the top piece is too short to be cut again.
 test "a number with a very short top piece reads back" {
   text = "1" + "0123456789abcdef".repeat(2400)
