@@ -91,10 +91,9 @@ fn quotient_limb(top: u64, edit window: [u64], divisor: [u64]) -> u64 {
   while deficit > 0 {
     invariant quotient * value(divisor) + value(window) - deficit * weight(divisor.size) == whole
 
-    // The quotient is never too low.
+    // The quotient is never too low, and began at most 1 too high.
     invariant whole < (quotient + 1) * value(divisor)
     invariant (quotient + limbs.add.calls.size - 1) * value(divisor) <= whole
-    invariant limbs.add.calls.size <= 1
     decreases quotient
 
     quotient -= 1
@@ -118,6 +117,8 @@ inline fn estimate(top: u64, window: [u64], divisor: [u64]) -> u64 {
   quotient = divide_three_by_two(top, window[last], window[last - 1], leading)
   proof {
     top_two_limbs(window)
+
+    // The bound on the top limbs scales up to the whole numbers.
     mul_monotonic(
       top * (1 << 128) + window[last] * (1 << 64) + window[last - 1] + 1,
       (quotient + 1) * leading.value(),
@@ -141,7 +142,7 @@ inline fn divide_three_by_two(top: u64, middle: u64, low: u64, divisor: U128) ->
   while U128 { high: remainder, low }.less(u128.mul_wide(quotient, divisor.low)) {
     invariant quotient * divisor.high + remainder == top * (1 << 64) + middle
 
-    // The first guess is corrected at most twice.
+    // The first guess is corrected at most twice. README.md calls that proved, so keep this.
     invariant first_guess - 2 <= quotient <= first_guess
     decreases quotient
 

@@ -61,6 +61,7 @@ fn schoolbook(edit out: [u64], a: [u64], b: [u64]) {
   out[..a.size].fill(0)
   proof limbs.zeros_have_no_value(out[..a.size])
   for row, factor in b {
+    // The rows so far add up to a times the low limbs of b.
     invariant value(out[..row + a.size]) == value(a) * value(b[..row])
     invariant limbs.multiply_add.calls.size <= a.size * row
 
