@@ -46,7 +46,9 @@ demo/main.stet totals a ledger and makes an exact orientation test.
 | `has_bit(n)` | Tests one bit of that form | `:negative_shift` |
 | `bit_length()` | Counts the bits of the absolute value | |
 
-Each failure is a case of `bigint.Error`. A BigInt can be the key of a Map or a Set, and JSON holds one as its decimal text, in quotes. In your own claims, `n.value()` is the integer that it stands for.
+Each failure is a case of `bigint.Error`. A BigInt can be the key of a Map or a Set. In your own claims, `n.value()` is the integer that it stands for.
+
+In JSON, a BigInt is always written as its decimal text, in quotes. It's read from that, or exactly from a bare integer of any length, so both `"12"` and `12` are 12. A fraction or an exponent is refused, even in `12.0` or `1e2`.
 
 ## Speed and size
 A number is a sign and a list of 64-bit limbs, and one below 2^128 isn't kept on the heap. Karatsuba's method is used from 24 limbs, which is about 460 digits. Division and printing take quadratic time, except for printing in a radix that's a power of two. These times are from one core of an x86-64 server, and bench/main.stet measures sizes up to 19,000 digits.
@@ -79,6 +81,7 @@ For numbers of every size, as long as memory lasts:
 
 ## What's only tested or checked at run time
 - Tests cover the words of all ten errors, and a number's use as a key.
+- Reading JSON numbers without quotes, and refusing those with a fraction or an exponent, is only tested.
 - The only limit that's proved on a whole call's work is `mul`'s. It goes by the longer operand, and counts the calls of `multiply_add`, but not the sums and copies around them. On one size each, tests/work.tests limits all the work of a long product, a product with one short operand, division, powers, roots, parsing, printing, sums, shifts, AND, OR, XOR and NOT. Nothing checks the times in the table.
 - Stack depth is checked at run time. Recursion is meant to grow only with the logarithm of a number's length, but that isn't proved.
 - No limit on memory is proved. tests/memory.tests checks that each operation's result holds memory in proportion to its own size, and not to its operands'.

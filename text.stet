@@ -94,6 +94,10 @@ BigInt is Shown {
 
 // Formats such as JSON write a BigInt as its decimal text, so that no reader rounds it.
 pub BigInt is FromText {
+  // JSON also gives `read` a number without quotes, just as it's spelled. So none is rounded, and a
+  // fraction or an exponent is refused.
+  is_number = true
+
   // A proof that a number reads back from a format goes by this.
   spec fn printed(self) -> List<u8> {
     claim is_printed_form(result, @value(), 10)
