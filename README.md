@@ -41,7 +41,7 @@ demo/main.stet totals a ledger and makes an exact orientation test.
 | `pow(n)` | Raises to the power of an Int | `:negative_exponent`, `:too_large` |
 | `pow_mod(exponent, modulus)` | The Euclidean remainder of a power. Both are BigInts | `:division_by_zero`, `:negative_exponent` |
 | `sqrt()`, `root(degree)` | Roots, rounded toward zero | `:invalid_degree`, `:even_root_of_negative` |
-| `shl(n)`, `shr(n)` | Multiply or divide by 2^n. `shr` rounds down | `:negative_shift`, and for `shl`, `:too_large` |
+| `shl(n, limit = none)`, `shr(n)` | Multiply or divide by 2^n. `shr` rounds down | `:negative_shift`, and for `shl`, `:too_large` |
 | `bit_and(b)`, `bit_or(b)`, `bit_xor(b)`, `bit_not()` | Treat a negative number as two's complement, with endless ones in front | |
 | `has_bit(n)` | Tests one bit of that form | `:negative_shift` |
 | `bit_length()` | Counts the bits of the absolute value | |

@@ -46,7 +46,7 @@ Error is Shown {
     match self {
       :division_by_zero => "can't divide by zero"
       :out_of_range => "the number doesn't fit in the type that was asked for"
-      :too_large => "the result would have more than 2^54 bits, which no memory can hold"
+      :too_large => "the result would have more bits than are allowed"
       :negative_shift => "a shift's count or a bit's position can't be negative"
       :negative_exponent => "an exponent can't be negative"
       :invalid_degree => "a root's degree has to be at least 1"
@@ -73,6 +73,12 @@ pub proof fn equality_is_by_value(a: BigInt, b: BigInt) {
 // No BigInt stands for this integer, since its limbs wouldn't fit in a List.
 pub spec fn is_beyond_reach(n: Int) -> Bool {
   every other: BigInt { other.value() != n }
+}
+
+// This integer has at most `limit` bits, not counting its sign, or there's no limit.
+pub spec fn is_within_limit(n: Int, limit: Int?) -> Bool {
+  bits = limit else return true
+  bits >= 0 and max(n, -n) < 1 << bits
 }
 
 proof fn too_many_bits(n: Int, bits: Int) {

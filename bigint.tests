@@ -65,7 +65,7 @@ fn message(error: Error) -> Text { "{error}" }
 test message {
   :division_by_zero      => "can't divide by zero"
   :out_of_range          => "the number doesn't fit in the type that was asked for"
-  :too_large             => "the result would have more than 2^54 bits, which no memory can hold"
+  :too_large             => "the result would have more bits than are allowed"
   :negative_shift        => "a shift's count or a bit's position can't be negative"
   :negative_exponent     => "an exponent can't be negative"
   :invalid_degree        => "a root's degree has to be at least 1"

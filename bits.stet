@@ -10,20 +10,30 @@ pub fn BigInt.bit_length(self) -> Size {
   @magnitude.bit_length()
 }
 
-// Multiplies by 2^count.
-pub fn BigInt.shl(self, count: Int) -> BigInt fails Error {
+// Multiplies by 2^count. If the result's `bit_length` would be over `limit`, it fails with
+// :too_large before it allocates anything.
+pub fn BigInt.shl(self, count: Int, limit: Int? = none) -> BigInt fails Error {
   claim if count < 0 {
     fails :negative_shift
   } else if count > 1 << 54 and @value() != 0 {
+    fails :too_large
+  } else if not is_within_limit(@value() * (1 << count), limit) {
     fails :too_large
   } else {
     succeeds and result.value() == @value() * (1 << count)
   }
 
-  // A result that could be held is never refused.
-  claim if fails :too_large { is_beyond_reach(@value() * (1 << count)) }
+  // A result that's within the limit, and could be held, is never refused.
+  claim if fails :too_large and is_within_limit(@value() * (1 << count), limit) {
+    is_beyond_reach(@value() * (1 << count))
+  }
 
   if count < 0 { fail :negative_shift }
+  if limit is some(bits) {
+    length = if @is_zero() { 0 } else { i128(@bit_length()) + count }
+    if length > bits { fail :too_large }
+  }
+
   if @is_zero() { return self }
   if count > max_bits {
     proof too_many_bits(@value() * (1 << count), count)

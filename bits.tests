@@ -31,6 +31,35 @@ test "a shift is refused from just past 2^54 bits" {
   expect BigInt(each(1, -1)).shl((1 << 54) + 1) fails :too_large
 }
 
+test "a shift can fill its limit, but not pass it" {
+  expect BigInt(-5).shl(61, limit: 64) == BigInt(-11529215046068469760)
+  expect BigInt(-5).shl(62, limit: 64) fails :too_large
+  expect BigInt(1).shl(64).shl(0, limit: 64) fails :too_large
+}
+
+test "a limit refuses just the shifts that are longer" (sample: Sample, count: u8, other: Int) {
+  expected = from_reference(sample.reference().shl(count))
+  length = expected.bit_length()
+  for limit in [length - 1, length, length + 1, other, Int.min_value(), Int.max_value()] {
+    if length <= limit {
+      expect sample.number().shl(count, limit) == expected
+    } else {
+      expect sample.number().shl(count, limit) fails :too_large
+    }
+  }
+}
+
+test "a shifted 0 is within any limit but a negative one" {
+  expect BigInt(0).shl(Int.max_value(), limit: 0) == BigInt(0)
+  expect BigInt(0).shl(3, limit: -1) fails :too_large
+}
+
+test "a shift's other errors don't depend on the limit" {
+  limit = each(-1, 0, 64, Int.max_value())
+  expect BigInt(2).shl(-1, limit) fails :negative_shift
+  expect BigInt(1).shl((1 << 54) + 1, limit) fails :too_large
+}
+
 test "bit operations agree with the machine's" (a: i128, b: i128, position: u8) {
   expect BigInt(a).bit_and(BigInt(b)).to_i128() == a & b
   expect BigInt(a).bit_or(BigInt(b)).to_i128() == a | b

@@ -61,6 +61,7 @@ pub fn every_call_ends(
   b: BigInt,
   c: BigInt,
   n: Int,
+  limit: Int?,
   wide: i128,
   text: Str,
   error: bigint.Error,
@@ -78,7 +79,7 @@ pub fn every_call_ends(
   _ = a.pow_mod(b, c) catch _ {}
   _ = a.root(n) catch _ {}
   _ = a.sqrt() catch _ {}
-  _ = a.shl(n) catch _ {}
+  _ = a.shl(n, limit) catch _ {}
   _ = a.shr(n) catch _ {}
   _ = a.has_bit(n) catch _ {}
   _ = a.to_int() catch _ {}

@@ -69,3 +69,9 @@ test "sums, shifts and bit operations take linear time" {
       and a.shl(64_001).shr(64_001) == a
   })
 }
+
+test "a shift that's over its limit is refused without being made" {
+  count = each(1_000_000, 1 << 50, Int.max_value())
+  limits = tasks.Limits { cpu: :total(1ms), memory: 32 << 10 }
+  expect tasks.isolated(limits, () => BigInt(1).shl(count, limit: 1_000_000)) fails :too_large
+}
