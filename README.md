@@ -38,7 +38,7 @@ demo/main.stet totals a ledger and makes an exact orientation test.
 | `div_rem_truncated(b)` | Returns a `quotient`, and a `remainder` with the dividend's sign | `:division_by_zero` |
 | `div_rem_floored(b)` | The same, with the divisor's sign | `:division_by_zero` |
 | `div_rem_euclidean(b)` | The same, with a remainder that's never negative | `:division_by_zero` |
-| `pow(n)` | Raises to the power of an Int | `:negative_exponent`, `:too_large` |
+| `pow(n, limit = none)` | Raises to the power of an Int | `:negative_exponent`, `:too_large` |
 | `pow_mod(exponent, modulus)` | The Euclidean remainder of a power. Both are BigInts | `:division_by_zero`, `:negative_exponent` |
 | `sqrt()`, `root(degree)` | Roots, rounded toward zero | `:invalid_degree`, `:even_root_of_negative` |
 | `shl(n, limit = none)`, `shr(n)` | Multiply or divide by 2^n. `shr` rounds down | `:negative_shift`, and for `shl`, `:too_large` |
@@ -62,7 +62,15 @@ A number is a sign and a list of 64-bit limbs, and one below 2^128 isn't kept on
 
 For a power of two, use `shl`, which takes linear time where `pow` multiplies. `has_bit` of a negative number scans the zeros at its low end on each call.
 
-Memory is the only limit, and running out of it stops the program. `:too_large` is just for a result that no machine could hold, and doesn't catch all of those. A huge power in effect never ends. So if text, JSON, an exponent or a shift's count comes from a stranger, limit it yourself.
+Running out of memory stops the program, and a huge power in effect never ends. So if an exponent or a shift's count could be mistyped, or comes from a stranger, pass a `limit`. It's the most bits that the result may have, as `bit_length` counts them, and a longer result fails with `:too_large`.
+
+```stet
+BigInt(3).pow(40, limit: 64)              // 12157665459056928801, which has just 64 bits
+BigInt(3).pow(41, limit: 64)              // fails with :too_large
+BigInt(1).shl(1 << 50, limit: 1_000_000)  // fails with :too_large, at once
+```
+
+A refusal takes no more time or memory than a result of twice the limit's length would. With no limit, `:too_large` is just for a result that no machine could hold, and doesn't catch all of those. Text and JSON are read at any length, so if they come from a stranger, limit their size yourself.
 
 ## What's proved
 For numbers of every size, as long as memory lasts:

@@ -1,28 +1,42 @@
 // Powers and roots.
 part of bigint
 
-// Raises this to a power. Any number to the power 0 is 1, even 0.
-pub fn BigInt.pow(self, exponent: Int) -> BigInt fails Error {
+// Raises this to a power. Any number to the power 0 is 1, even 0. If the result's `bit_length`
+// would be over `limit`, it fails with :too_large, at no more cost than a result of twice the
+// limit's length.
+pub fn BigInt.pow(self, exponent: Int, limit: Int? = none) -> BigInt fails Error {
   claim if exponent < 0 {
     fails :negative_exponent
   } else if (@bit_length() - 1) * exponent > 1 << 54 {
+    fails :too_large
+  } else if not is_within_limit(@value().power(exponent), limit) {
     fails :too_large
   } else {
     succeeds and result.value() == @value().power(exponent)
   }
 
-  // A result that could be held is never refused.
-  claim if fails :too_large { is_beyond_reach(@value().power(exponent)) }
+  // A result that's within the limit, and could be held, is never refused.
+  claim if fails :too_large and is_within_limit(@value().power(exponent), limit) {
+    is_beyond_reach(@value().power(exponent))
+  }
 
   if exponent < 0 { fail :negative_exponent }
   proof power_of_negative(@magnitude.value(), exponent)
-  if i128(@bit_length() - 1) * exponent > max_bits {
+
+  // Unless it's 0, the power has more bits than this.
+  too_few_bits = i128(@bit_length() - 1) * exponent
+  if too_few_bits > max_bits {
     proof power_is_long(@magnitude.value(), @bit_length() - 1, exponent)
     proof too_many_bits(@value().power(exponent), (@bit_length() - 1) * exponent)
     fail :too_large
   }
 
-  with_sign(@negative and exponent % 2 == 1, exponentiation.pow(@magnitude, exponent))
+  if limit is some(bits) and too_few_bits >= bits { fail :too_large }
+
+  // A power that gets this far has at most twice the limit's bits, so it's worked out and measured.
+  magnitude = exponentiation.pow(@magnitude, exponent)
+  if limit is some(bits) and magnitude.bit_length() > bits { fail :too_large }
+  with_sign(@negative and exponent % 2 == 1, magnitude)
 }
 
 // Returns the Euclidean remainder of a power, without working out the whole power. So the result is

@@ -27,6 +27,44 @@ test "a power is refused from just past 2^54 bits" {
   expect BigInt(1).shl(64).pow((1 << 48) + 1) fails :too_large
 }
 
+test "a power can fill its limit, but not pass it" {
+  expect BigInt(3).pow(40, limit: 64) == BigInt(12157665459056928801)
+  expect BigInt(-2).pow(63, limit: 64) == BigInt(-9223372036854775808)
+  expect BigInt(3).pow(41, limit: 64) fails :too_large
+  expect BigInt(2).pow(64, limit: 64) fails :too_large
+}
+
+test "a limit refuses just the powers that are longer" (sample: Sample, small: i8, other: Int) {
+  for base in [sample.number(), BigInt(small)] {
+    var product = BigInt(1)
+    for exponent in 0..8 {
+      length = product.bit_length()
+      for limit in [length - 1, length, length + 1, other, Int.min_value(), Int.max_value()] {
+        if length <= limit {
+          expect base.pow(exponent, limit) == product
+        } else {
+          expect base.pow(exponent, limit) fails :too_large
+        }
+      }
+
+      product = product.mul(base)
+    }
+  }
+}
+
+test "a limit on a power of 0 or -1 goes by the result, and not the exponent" {
+  expect BigInt(-1).pow(Int.max_value(), limit: 1) == BigInt(-1)
+  expect BigInt(0).pow(each(5, Int.max_value()), limit: 0) == BigInt(0)
+  expect BigInt(0).pow(0, limit: 0) fails :too_large
+  expect BigInt(0).pow(each(1, 5), limit: -1) fails :too_large
+}
+
+test "a power's other errors don't depend on the limit" {
+  limit = each(-1, 0, 64, Int.max_value())
+  expect BigInt(2).pow(-1, limit) fails :negative_exponent
+  expect BigInt(2).pow((1 << 54) + 1, limit) fails :too_large
+}
+
 test "a modular power is the Euclidean remainder of the power" (base: Sample, n: u8, m: Sample) {
   if m.number().is_zero() { return }
   expect base.number().pow_mod(BigInt(n % 40), m.number())

@@ -1,10 +1,16 @@
 // Runs each operation on numbers of up to a million digits, which is too slow for an ordinary test.
 // The digits that are spelled out here came from Python.
 import bigint { BigInt }
+import json
 
 fn confirm(what: Str, holds: Bool) {
   if not holds { panic("wrong answer for {what}") }
   Console.print("{what}: ok")
+}
+
+fn is_too_large(call: fn() -> BigInt fails bigint.Error) -> Bool {
+  _ = call() catch e { return e == :too_large }
+  false
 }
 
 fn main() {
@@ -18,6 +24,7 @@ fn main() {
   confirm("the first digits", text.starts_with("-766701903854682161414900810977"))
   confirm("the last digits", text.ends_with("040500698862734627144344000007"))
   confirm("parsing", BigInt.parse(text) == product)
+  confirm("bare JSON", json.decode<BigInt>(text) == product)
   confirm("hexadecimal", BigInt.parse(product.to_radix(16), 16) == product)
 
   division = product.sub(one).div_rem_euclidean(a)
@@ -32,6 +39,12 @@ fn main() {
   confirm("a shift by a billion bits", one.shl(1_000_000_000).bit_length() == 1_000_000_001)
   confirm("AND and OR", a.bit_and(b).add(a.bit_or(b)) == a.add(b))
   confirm("XOR", a.bit_xor(b) == a.bit_or(b).sub(a.bit_and(b)))
+
+  bits = a.bit_length()
+  confirm("a power that fills its limit", BigInt(3).pow(1_000_000, limit: bits) == a)
+  confirm("a power one bit over", is_too_large(() => BigInt(3).pow(1_000_000, limit: bits - 1)))
+  confirm("a shift that fills its limit", a.shl(bits, limit: 2 * bits) == a.shl(bits))
+  confirm("a shift one bit over", is_too_large(() => a.shl(bits + 1, limit: 2 * bits)))
 
   prime = one.shl(4423).sub(one)
   confirm("a modular power", b.pow_mod(prime, prime) == b.div_rem_euclidean(prime).remainder)

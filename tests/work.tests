@@ -75,3 +75,15 @@ test "a shift that's over its limit is refused without being made" {
   limits = tasks.Limits { cpu: :total(1ms), memory: 32 << 10 }
   expect tasks.isolated(limits, () => BigInt(1).shl(count, limit: 1_000_000)) fails :too_large
 }
+
+test "a power that's far over its limit is refused without being worked out" {
+  (base, exponent) = each((10, 1_000_000_000_000), (3, 1 << 54), (3, 1_000_000))
+  limits = tasks.Limits { cpu: :total(1ms), memory: 32 << 10 }
+  expect tasks.isolated(limits, () => BigInt(base).pow(exponent, limit: 1_000_000)) fails :too_large
+}
+
+// No base's length says less about its powers than 3's, so this is the costliest refusal.
+test "a power that has to be worked out still costs little to refuse" {
+  limits = tasks.Limits { cpu: :total(25ms), memory: 256 << 10 }
+  expect tasks.isolated(limits, () => BigInt(3).pow(99_999, limit: 100_000)) fails :too_large
+}
