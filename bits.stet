@@ -30,6 +30,8 @@ pub fn BigInt.shl(self, count: Int, limit: Int? = none) -> BigInt fails Error {
 
   if count < 0 { fail :negative_shift }
   if limit is some(bits) {
+    proof shift_of_sum(@bit_length(), count)
+    proof shift_of_sum(max(@bit_length() - 1, 0), count)
     length = if @is_zero() { 0 } else { i128(@bit_length()) + count }
     if length > bits { fail :too_large }
   }

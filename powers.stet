@@ -31,7 +31,10 @@ pub fn BigInt.pow(self, exponent: Int, limit: Int? = none) -> BigInt fails Error
     fail :too_large
   }
 
-  if limit is some(bits) and too_few_bits >= bits { fail :too_large }
+  if limit is some(bits) and too_few_bits >= bits {
+    proof power_is_over_limit(@magnitude.value(), @bit_length(), exponent, bits)
+    fail :too_large
+  }
 
   // A power that gets this far has at most twice the limit's bits, so it's worked out and measured.
   magnitude = exponentiation.pow(@magnitude, exponent)
@@ -110,6 +113,14 @@ proof fn power_is_long(base: Int, bits: Int, exponent: Int) {
   shift_is_power(bits * exponent)
   power_of_power(2, bits, exponent)
   power_grows_with_base(1 << bits, base, exponent)
+}
+
+proof fn power_is_over_limit(base: Int, length: Int, exponent: Int, limit: Int) {
+  require base >= 0, length >= 0, exponent >= 0, length == 0 or base >= 1 << (length - 1)
+  require (length - 1) * exponent >= limit
+  claim limit < 0 or base.power(exponent) >= 1 << limit
+
+  if length > 0 { power_is_long(base, length - 1, exponent) }
 }
 
 // How many times `modulus` goes into the difference between two powers, if it goes `times` times
