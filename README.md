@@ -84,13 +84,15 @@ For numbers of every size, as long as memory lasts:
 - A conversion to a machine integer gives the same number if it fits, and otherwise fails.
 - `parse` accepts just a sign and digits as above, and returns the number that they spell. With a valid radix, it fails with `:no_digits` if nothing follows the optional sign, and otherwise gives the offset of the first bad byte. The reader that JSON calls accepts the same decimal text.
 - What's printed is the number's one plain spelling: a `-` just if it's negative, and then lower-case digits with no needless zeros. It reads back as the same number, and so does its JSON.
-- A call fails just in the cases that the table names, such as a zero divisor, and otherwise succeeds. `shl` and `pow` only fail with `:too_large` if no BigInt could hold the result.
+- A call fails just in the cases that the table names, such as a zero divisor, and otherwise succeeds. `shl` and `pow` only fail with `:too_large` if the result is over the caller's limit, or no BigInt could hold it.
+- A limit never changes an answer, never lets a longer one through, and is never the reason for refusing one that fits. A refused shift is never made, and `pow` never sets out to compute a power of more than twice the limit's bits.
 - No call loops forever, overflows, indexes out of range or panics, unless it runs out of stack. That's proved for the calls that proved.stet lists, which are all of those above.
 
 ## What's only tested or checked at run time
 - Tests cover the words of all ten errors, and a number's use as a key.
 - Reading JSON numbers without quotes, and refusing those with a fraction or an exponent, is only tested.
 - The only limit that's proved on a whole call's work is `mul`'s. It goes by the longer operand, and counts the calls of `multiply_add`, but not the sums and copies around them. On one size each, tests/work.tests limits all the work of a long product, a product with one short operand, division, powers, roots, parsing, printing, sums, shifts, AND, OR, XOR and NOT. Nothing checks the times in the table.
+- The time and memory that a limit's refusal takes are only tested, on a few cases in tests/work.tests.
 - Stack depth is checked at run time. Recursion is meant to grow only with the logarithm of a number's length, but that isn't proved.
 - No limit on memory is proved. tests/memory.tests checks that each operation's result holds memory in proportion to its own size, and not to its operands'.
 - Tests also compare the operations with machine integers, with a plain schoolbook product and with Stet's own `big`. test/large.stet runs them on a million digits, and a shift on a billion bits.

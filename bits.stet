@@ -28,6 +28,9 @@ pub fn BigInt.shl(self, count: Int, limit: Int? = none) -> BigInt fails Error {
     is_beyond_reach(@value() * (1 << count))
   }
 
+  // A refusal is cheap, since nothing is shifted.
+  claim if fails { Natural.shl never called }
+
   if count < 0 { fail :negative_shift }
   if limit is some(bits) {
     proof shift_of_sum(@bit_length(), count)

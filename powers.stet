@@ -20,6 +20,11 @@ pub fn BigInt.pow(self, exponent: Int, limit: Int? = none) -> BigInt fails Error
     is_beyond_reach(@value().power(exponent))
   }
 
+  // A refusal is cheap, since no power of more than twice the limit's bits is worked out.
+  claim before exponentiation.pow(base, n) {
+    if limit is some(bits) { base.value().power(n) < 1 << max(2 * bits, 0) }
+  }
+
   if exponent < 0 { fail :negative_exponent }
   proof power_of_negative(@magnitude.value(), exponent)
 
@@ -37,6 +42,7 @@ pub fn BigInt.pow(self, exponent: Int, limit: Int? = none) -> BigInt fails Error
   }
 
   // A power that gets this far has at most twice the limit's bits, so it's worked out and measured.
+  proof power_is_short(@magnitude.value(), @bit_length(), exponent)
   magnitude = exponentiation.pow(@magnitude, exponent)
   if limit is some(bits) and magnitude.bit_length() > bits { fail :too_large }
   with_sign(@negative and exponent % 2 == 1, magnitude)
@@ -121,6 +127,20 @@ proof fn power_is_over_limit(base: Int, length: Int, exponent: Int, limit: Int) 
   claim limit < 0 or base.power(exponent) >= 1 << limit
 
   if length > 0 { power_is_long(base, length - 1, exponent) }
+}
+
+proof fn power_is_short(base: Int, length: Int, exponent: Int) {
+  require length >= 0, exponent >= 0, 0 <= base < 1 << length
+  claim base.power(exponent) < 1 << max(2 * (length - 1) * exponent + 1, 0)
+
+  if length > 1 {
+    shift_is_power(length)
+    shift_is_power(length * exponent)
+    power_of_power(2, length, exponent)
+    power_grows_with_base(base, 1 << length, exponent)
+  } else {
+    power_of_power(2, 0, exponent)
+  }
 }
 
 // How many times `modulus` goes into the difference between two powers, if it goes `times` times

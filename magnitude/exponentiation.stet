@@ -6,12 +6,19 @@ import ./natural { Natural }
 pub fn pow(base: Natural, exponent: Int) -> Natural {
   require exponent >= 0
   claim result.value() == base.value().power(exponent)
+
+  // No power on the way is larger than the result.
+  claim before pow(factor, n) { factor.value().power(n) <= base.value().power(exponent) }
   decreases exponent
 
   if exponent == 0 { return Natural.from_u64(1) }
 
   // allow(repeated-copy): Only the deepest call makes this copy.
   if exponent == 1 { return base }
+  proof if base.value() > 0 {
+    power_grows_with_exponent(base.value(), exponent / 2, exponent)
+  }
+
   root = pow(base, exponent / 2)
   square = root.mul(root)
   proof power_of_sum(base.value(), exponent / 2, exponent / 2)
