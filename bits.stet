@@ -33,7 +33,10 @@ pub fn BigInt.shl(self, count: Int, limit: Int? = none) -> BigInt fails Error {
 
   if count < 0 { fail :negative_shift }
   if limit is some(bits) {
+    // The power of two above the number moves up by `count` bits.
     proof shift_of_sum(@bit_length(), count)
+
+    // So does the one below it.
     proof shift_of_sum(max(@bit_length() - 1, 0), count)
     length = if @is_zero() { 0 } else { i128(@bit_length()) + count }
     if length > bits { fail :too_large }

@@ -134,12 +134,9 @@ proof fn power_is_short(base: Int, length: Int, exponent: Int) {
   claim base.power(exponent) < 1 << max(2 * (length - 1) * exponent + 1, 0)
 
   if length > 1 {
-    shift_is_power(length)
     shift_is_power(length * exponent)
     power_of_power(2, length, exponent)
     power_grows_with_base(base, 1 << length, exponent)
-  } else {
-    power_of_power(2, 0, exponent)
   }
 }
 
