@@ -85,7 +85,7 @@ For numbers of every size, as long as memory lasts:
 - `parse` accepts just a sign and digits as above, and returns the number that they spell. With a valid radix, it fails with `:no_digits` if nothing follows the optional sign, and otherwise gives the offset of the first bad byte. The reader that JSON calls accepts the same decimal text.
 - What's printed is the number's one plain spelling: a `-` just if it's negative, and then lower-case digits with no needless zeros. It reads back as the same number, and so does its JSON.
 - A call fails just in the cases that the table names, such as a zero divisor, and otherwise succeeds. `shl` and `pow` only fail with `:too_large` if the result is over the caller's limit, or no BigInt could hold it.
-- A limit never changes an answer, never lets a longer one through, and is never the reason for refusing one that fits. A refused shift is never made, and `pow` never sets out to compute a power of more than twice the limit's bits.
+- A limit never changes an answer, never lets a longer one through, and is never the reason for refusing one that fits. A refused shift is never made, and `pow` never sets out to compute a power of more than twice the limit's bits. The length of one that it does compute is checked on every call that has a limit.
 - No call loops forever, overflows, indexes out of range or panics, unless it runs out of stack. That's proved for the calls that proved.stet lists, which are all of those above.
 
 ## What's only tested or checked at run time
