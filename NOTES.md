@@ -5,7 +5,7 @@ None.
 
 ## Rules that must always hold
 1. A sum, a difference, a product or a power is exact at every size, so the ring laws hold, and Karatsuba's method gives the schoolbook answer.
-2. Quotient times divisor plus remainder is the dividend. The remainder is smaller than the divisor, and has the sign that its kind of division promises.
+2. Quotient times divisor plus remainder is the dividend. The remainder is smaller than the divisor, and has any sign that its kind of division promises. No integer is closer to the true quotient than a nearest one.
 3. A root is the true root rounded toward zero.
 4. Shifts and bit operations treat a negative number as two's complement with endless ones in front.
 5. A number comes back unchanged from text or a machine integer, and one that doesn't fit is never cut down to fit.
@@ -13,10 +13,12 @@ None.
 7. Equal numbers are equal however they were reached, and comparison follows the number line.
 8. A number can grow as far as memory allows. No result that a BigInt could hold is refused as too large, unless it's over a limit that the caller passed.
 9. Long operands are multiplied by Karatsuba's method, and not in quadratic time.
-10. A number prints in just one way: in lower case, with no "+", no leading zeros and no "-0".
+10. A number prints in just one way: in lower case, with no "+", no leading zeros and no "-0". So does an amount with given places and style, whose whole part is "0" if it's less than 1.
 11. A number holds memory in proportion to its own size, however long the operands that it came from.
 12. A number that's read from JSON is exactly the integer that was written there, and is never rounded.
 13. A limit on `pow` or `shl` never changes an answer, never lets a longer one through, and is never the reason for refusing one that fits.
+14. An amount is read exactly or refused, and is never rounded. What's printed reads back as the same number, with the same places and style.
+15. A split never makes or loses a unit: the shares add up to the total, and each is less than one unit from its exact share.
 
 ## Other rules
 - 0 to the power 0 is 1, and any modular power with a modulus of 1 or -1 is 0.
@@ -31,3 +33,9 @@ None.
 - A refusal takes no more time or memory than a result of about twice the limit's length would.
 - A negative exponent or count gives its own error, whatever the limit.
 - With any limit or none, `:too_large` is returned when `shl` of a number other than 0 has a count above 2^54, or when `(bit_length - 1) * exponent` is above 2^54 in `pow`. A List can't hold more bits than that.
+- An amount's whole part is one or more digits. In a grouped style it may instead be grouped in full: one to three digits that don't begin with 0, and then groups of exactly three. So "007" is read in every style, and "0,125" and "1234,567" aren't comma-grouped amounts.
+- An amount's decimal mark needs a digit on each side. Spaces, currency signs and exponents are malformed.
+- Places out of range are reported first, then the text's form, and then inexactness. So "12.505x" with 2 places is malformed.
+- A malformed amount's offset counts bytes from the start of the text, with its sign.
+- A negative weight is reported ahead of a zero sum of weights, and even for a total of 0.
+- A payout to a million holders takes seconds at most.
