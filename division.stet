@@ -1,5 +1,4 @@
-// The three kinds of division. They differ only when an operand is negative, and the division
-// isn't exact.
+// The six kinds of division. They differ only in how they round a quotient that isn't exact.
 part of bigint
 
 pub data Division { quotient: BigInt, remainder: BigInt }
@@ -58,4 +57,43 @@ pub fn BigInt.div_rem_euclidean(self, divisor: BigInt) -> Division fails Error {
     quotient: truncated.quotient.sub(BigInt(divisor.sign())),
     remainder: truncated.remainder.add_signed(false, divisor.magnitude),
   }
+}
+
+// Rounds the quotient toward positive infinity. The remainder is 0 or has the opposite sign to the
+// divisor.
+pub fn BigInt.div_rem_ceiling(self, divisor: BigInt) -> Division fails Error {
+  below = @div_rem_floored(divisor)
+  if below.remainder.is_zero() { below } else { below.step_up(divisor) }
+}
+
+// Rounds the quotient to the nearest integer, and a tie to the even one.
+pub fn BigInt.div_rem_half_even(self, divisor: BigInt) -> Division fails Error {
+  @div_rem_nearest(divisor, :to_even)
+}
+
+// Rounds the quotient to the nearest integer, and a tie away from zero.
+pub fn BigInt.div_rem_half_away(self, divisor: BigInt) -> Division fails Error {
+  @div_rem_nearest(divisor, :away_from_zero)
+}
+
+type Ties = to_even | away_from_zero
+
+// Of the quotients on each side of the true one, the nearer leaves the smaller remainder.
+fn BigInt.div_rem_nearest(self, divisor: BigInt, ties: Ties) -> Division fails Error {
+  below = @div_rem_floored(divisor)
+  above = below.step_up(divisor)
+  if below.remainder.magnitude.is_less(above.remainder.magnitude) { return below }
+  if above.remainder.magnitude.is_less(below.remainder.magnitude) { return above }
+
+  is_below_chosen = match ties {
+    :to_even => below.quotient.div_rem_truncated(BigInt(2)).remainder.is_zero()
+    :away_from_zero => below.quotient.negative
+  }
+
+  if is_below_chosen { below } else { above }
+}
+
+// The same division, with a quotient that's greater by 1.
+fn Division.step_up(self, divisor: BigInt) -> Division {
+  Division { quotient: @quotient.add(BigInt(1)), remainder: @remainder.sub(divisor) }
 }

@@ -26,6 +26,9 @@ test "dividing by zero fails" (sample: Sample) {
   expect sample.number().div_rem_truncated(BigInt(0)) fails :division_by_zero
   expect sample.number().div_rem_floored(BigInt(0)) fails :division_by_zero
   expect sample.number().div_rem_euclidean(BigInt(0)) fails :division_by_zero
+  expect sample.number().div_rem_half_even(BigInt(0)) fails :division_by_zero
+  expect sample.number().div_rem_half_away(BigInt(0)) fails :division_by_zero
+  expect sample.number().div_rem_ceiling(BigInt(0)) fails :division_by_zero
 }
 
 test "the one division that overflows an Int has an answer" {
@@ -55,4 +58,51 @@ test "Euclidean division recovers what a dividend was built from" (
   if not remainder.is_less(divisor.abs()) { return }
   dividend = quotient.mul(divisor).add(remainder)
   expect dividend.div_rem_euclidean(divisor) == Division { quotient, remainder }
+}
+
+// The answers with ties to even, with ties away from zero, and rounded up, in that order.
+fn rounded(dividend: Int, divisor: Int) -> [(Int, Int); 3] {
+  (a, b) = (BigInt(dividend), BigInt(divisor))
+  [as_ints(a.div_rem_half_even(b)), as_ints(a.div_rem_half_away(b)), as_ints(a.div_rem_ceiling(b))]
+}
+
+test rounded {
+  25, 10  => [(2, 5), (3, -5), (3, -5)]
+  35, 10  => [(4, -5), (4, -5), (4, -5)]
+  21, 10  => [(2, 1), (2, 1), (3, -9)]
+  -25, 10 => [(-2, -5), (-3, 5), (-2, -5)]
+  25, -10 => [(-2, 5), (-3, -5), (-2, 5)]
+  -5, 10  => [(0, -5), (-1, 5), (0, -5)]
+  -8, -3  => [(3, 1), (3, 1), (3, 1)]
+  5, 10   => [(0, 5), (1, -5), (1, -5)]
+  -6, 2   => [(-3, 0), (-3, 0), (-3, 0)]
+  0, -9   => [(0, 0), (0, 0), (0, 0)]
+}
+
+test "a tie is rounded beyond 128 bits" {
+  (one, two) = (BigInt(1), BigInt(2))
+  (dividend, half) = (one.shl(129).add(one), one.shl(128))
+  above = Division { quotient: half.add(one), remainder: one.neg() }
+  expect dividend.div_rem_half_even(two) == Division { quotient: half, remainder: one }
+  expect dividend.div_rem_half_away(two) == above
+  expect dividend.div_rem_ceiling(two) == above
+}
+
+// A random dividend is almost never near a tie, so this builds those at one and on each side of it.
+test "rounded division agrees with the reference" (q: Sample, h: Sample, other: Sample) {
+  half = h.reference()
+  if half.is_zero() { return }
+  divisor = half.mul_int(2).add_int(each(0, half.sign()))
+  tie = q.reference().mul(divisor).add(half)
+  for dividend in [tie.sub_int(1), tie, tie.add_int(1), tie.sub(half), other.reference()] {
+    (a, b) = (from_reference(dividend), from_reference(divisor))
+    expect a.div_rem_half_even(b) == with_quotient(dividend.div_rounded(divisor, :half_even), a, b)
+    expect a.div_rem_half_away(b) == with_quotient(dividend.div_rounded(divisor, :half_up), a, b)
+    expect a.div_rem_ceiling(b) == with_quotient(dividend.div_rounded(divisor, :ceiling), a, b)
+  }
+}
+
+fn with_quotient(reference: big.Integer?, dividend: BigInt, divisor: BigInt) -> Division {
+  quotient = from_reference(reference else panic("the divisor isn't 0"))
+  Division { quotient, remainder: dividend.sub(quotient.mul(divisor)) }
 }

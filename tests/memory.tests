@@ -22,6 +22,9 @@ type Operation =
   | truncated_remainder
   | floored_remainder
   | euclidean_remainder
+  | ceiling_remainder
+  | half_even_remainder
+  | half_away_remainder
   | power
   | modular_power
   | root
@@ -42,6 +45,9 @@ fn Operation.apply(self, a: BigInt, b: BigInt) -> BigInt {
     :truncated_remainder => a.div_rem_truncated(b).remainder
     :floored_remainder => a.div_rem_floored(b).remainder
     :euclidean_remainder => a.div_rem_euclidean(b).remainder
+    :ceiling_remainder => a.div_rem_ceiling(b).remainder
+    :half_even_remainder => a.div_rem_half_even(b).remainder
+    :half_away_remainder => a.div_rem_half_away(b).remainder
     :power => a.pow(2)
     :modular_power => a.pow_mod(BigInt(1), b)
     :root => a.abs().sqrt()
