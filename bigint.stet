@@ -6,7 +6,7 @@ pub module
 
 must only panic explicitly
 
-part bits, division, powers, text
+part amounts, bits, division, powers, text
 
 import u128
 import ./magnitude/bitwise { Pattern, Position }
@@ -40,6 +40,7 @@ pub type Error =
   | invalid_radix
   | no_digits
   | invalid_digit(Size)  // This is the offset of the first bad byte in the text.
+  | invalid_places
 
 Error is Shown {
   fn text(self) -> LogLine {
@@ -54,6 +55,7 @@ Error is Shown {
       :invalid_radix => "a radix has to be from 2 to 36"
       :no_digits => "the text has no digits"
       :invalid_digit(at) => "the text has something other than a digit at offset {at}"
+      :invalid_places => "an amount's decimal places have to be from 0 to 1,000"
     }
   }
 }

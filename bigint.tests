@@ -73,6 +73,7 @@ test message {
   :invalid_radix         => "a radix has to be from 2 to 36"
   :no_digits             => "the text has no digits"
   :invalid_digit(3)      => "the text has something other than a digit at offset 3"
+  :invalid_places        => "an amount's decimal places have to be from 0 to 1,000"
 }
 
 // This also covers an error that's added later.
