@@ -40,7 +40,9 @@ pub type Error =
   | invalid_radix
   | no_digits
   | invalid_digit(Size)  // This is the offset of the first bad byte in the text.
+  | malformed(Size)  // So is this for an amount, unless it's the size of one that ends too soon.
   | invalid_places
+  | inexact
 
 Error is Shown {
   fn text(self) -> LogLine {
@@ -56,6 +58,8 @@ Error is Shown {
       :no_digits => "the text has no digits"
       :invalid_digit(at) => "the text has something other than a digit at offset {at}"
       :invalid_places => "an amount's decimal places have to be from 0 to 1,000"
+      :malformed(at) => "the amount has an unexpected character, or ends too soon, at offset {at}"
+      :inexact => "the amount has a digit other than 0 beyond its decimal places"
     }
   }
 }

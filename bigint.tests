@@ -74,6 +74,8 @@ test message {
   :no_digits             => "the text has no digits"
   :invalid_digit(3)      => "the text has something other than a digit at offset 3"
   :invalid_places        => "an amount's decimal places have to be from 0 to 1,000"
+  :malformed(3)          => "the amount has an unexpected character, or ends too soon, at offset 3"
+  :inexact               => "the amount has a digit other than 0 beyond its decimal places"
 }
 
 // This also covers an error that's added later.

@@ -35,6 +35,7 @@ type Operation =
   | bit_xor
   | bit_not
   | padded_parse
+  | padded_amount
 
 fn Operation.apply(self, a: BigInt, b: BigInt) -> BigInt {
   match self {
@@ -58,6 +59,10 @@ fn Operation.apply(self, a: BigInt, b: BigInt) -> BigInt {
     :bit_xor => a.bit_xor(b)
     :bit_not => a.bit_not()
     :padded_parse => BigInt.parse(b.abs().to_radix(16).pad_start(a.bit_length() / 4, '0'), 16)
+    :padded_amount => {
+      zeros = "0".repeat(a.bit_length() / 4)
+      BigInt.parse_amount("{zeros}{b.abs()}.{zeros}", 2)
+    }
   }
 }
 
