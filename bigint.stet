@@ -6,7 +6,7 @@ pub module
 
 must only panic explicitly
 
-part amounts, bits, division, powers, text
+part amounts, bits, division, powers, splitting, text
 
 import u128
 import ./magnitude/bitwise { Pattern, Position }
@@ -43,6 +43,7 @@ pub type Error =
   | malformed(Size)  // So is this for an amount, unless it's the size of one that ends too soon.
   | invalid_places
   | inexact
+  | negative_weight
 
 Error is Shown {
   fn text(self) -> LogLine {
@@ -60,6 +61,7 @@ Error is Shown {
       :invalid_places => "an amount's decimal places have to be from 0 to 1,000"
       :malformed(at) => "the amount has an unexpected character, or ends too soon, at offset {at}"
       :inexact => "the amount has a digit other than 0 beyond its decimal places"
+      :negative_weight => "a weight can't be negative"
     }
   }
 }

@@ -76,6 +76,7 @@ test message {
   :invalid_places        => "an amount's decimal places have to be from 0 to 1,000"
   :malformed(3)          => "the amount has an unexpected character, or ends too soon, at offset 3"
   :inexact               => "the amount has a digit other than 0 beyond its decimal places"
+  :negative_weight       => "a weight can't be negative"
 }
 
 // This also covers an error that's added later.

@@ -25,6 +25,7 @@ type Operation =
   | ceiling_remainder
   | half_even_remainder
   | half_away_remainder
+  | share
   | power
   | modular_power
   | root
@@ -49,6 +50,7 @@ fn Operation.apply(self, a: BigInt, b: BigInt) -> BigInt {
     :ceiling_remainder => a.div_rem_ceiling(b).remainder
     :half_even_remainder => a.div_rem_half_even(b).remainder
     :half_away_remainder => a.div_rem_half_away(b).remainder
+    :share => a.split([b.abs(), a.abs()])[0]
     :power => a.pow(2)
     :modular_power => a.pow_mod(BigInt(1), b)
     :root => a.abs().sqrt()

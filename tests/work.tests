@@ -87,3 +87,15 @@ test "a power that has to be worked out still costs little to refuse" {
   limits = tasks.Limits { cpu: :total(25ms), memory: 256 << 10 }
   expect tasks.isolated(limits, () => BigInt(3).pow(99_999, limit: 100_000)) fails :too_large
 }
+
+test "a split doesn't search all the shares for each unit that's left" {
+  weights = List.filled_by(20_000, i => BigInt(1 + i * 7919 % 20_011))
+  shares = tasks.isolated(limits: at_most(25ms), () => BigInt(10_000).split(weights))
+  expect shares.count(share => share == BigInt(1)) == 10_000
+}
+
+test "one long weight isn't copied for each of the others" {
+  weights = [BigInt(1).shl(640_000)] + List.filled(20_000, BigInt(1))
+  shares = tasks.isolated(limits: at_most(25ms), () => BigInt(5).split(weights))
+  expect shares[0] == BigInt(5)
+}
