@@ -3,11 +3,24 @@ part of bigint
 
 pub data Division { quotient: BigInt, remainder: BigInt }
 
-// What every kind of division promises. Each adds a sign for the remainder, which leaves one
+// What every kind of division promises. Each adds a rule for the remainder, which leaves one
 // answer.
 pub spec fn Division.divides(self, dividend: Int, divisor: Int) -> Bool {
   size = max(divisor, -divisor)
   @quotient.value() * divisor + @remainder.value() == dividend and -size < @remainder.value() < size
+}
+
+// No integer is closer to the true quotient than this one. Both distances are multiplied by the
+// divisor, to keep them whole.
+pub spec fn is_nearest(quotient: Int, dividend: Int, divisor: Int) -> Bool {
+  every other: Int {
+    (dividend - quotient * divisor).abs() <= (dividend - other * divisor).abs()
+  }
+}
+
+// The true quotient is halfway between this one and the next.
+pub spec fn Division.is_tie(self, divisor: Int) -> Bool {
+  2 * @remainder.value().abs() == divisor.abs()
 }
 
 // Rounds the quotient toward zero, as Stet's `/` and `%` do. The remainder is 0 or has the sign of
@@ -62,17 +75,41 @@ pub fn BigInt.div_rem_euclidean(self, divisor: BigInt) -> Division fails Error {
 // Rounds the quotient toward positive infinity. The remainder is 0 or has the opposite sign to the
 // divisor.
 pub fn BigInt.div_rem_ceiling(self, divisor: BigInt) -> Division fails Error {
+  claim if divisor.value() == 0 { fails :division_by_zero } else { succeeds }
+  claim if succeeds { result.divides(@value(), divisor.value()) }
+  claim if succeeds {
+    if divisor.value() < 0 { result.remainder.value() >= 0 } else { result.remainder.value() <= 0 }
+  }
+
   below = @div_rem_floored(divisor)
   if below.remainder.is_zero() { below } else { below.step_up(divisor) }
 }
 
 // Rounds the quotient to the nearest integer, and a tie to the even one.
 pub fn BigInt.div_rem_half_even(self, divisor: BigInt) -> Division fails Error {
+  claim if divisor.value() == 0 { fails :division_by_zero } else { succeeds }
+  claim if succeeds { result.divides(@value(), divisor.value()) }
+  claim if succeeds {
+    is_nearest(result.quotient.value(), @value(), divisor.value())
+  }
+
+  claim if succeeds and result.is_tie(divisor.value()) { result.quotient.value() % 2 == 0 }
+
   @div_rem_nearest(divisor, :to_even)
 }
 
 // Rounds the quotient to the nearest integer, and a tie away from zero.
 pub fn BigInt.div_rem_half_away(self, divisor: BigInt) -> Division fails Error {
+  claim if divisor.value() == 0 { fails :division_by_zero } else { succeeds }
+  claim if succeeds { result.divides(@value(), divisor.value()) }
+  claim if succeeds {
+    is_nearest(result.quotient.value(), @value(), divisor.value())
+  }
+
+  claim if succeeds and result.is_tie(divisor.value()) {
+    (result.quotient.value() * divisor.value()).abs() > @value().abs()
+  }
+
   @div_rem_nearest(divisor, :away_from_zero)
 }
 
@@ -80,20 +117,46 @@ type Ties = to_even | away_from_zero
 
 // Of the quotients on each side of the true one, the nearer leaves the smaller remainder.
 fn BigInt.div_rem_nearest(self, divisor: BigInt, ties: Ties) -> Division fails Error {
+  claim if divisor.value() == 0 { fails :division_by_zero } else { succeeds }
+  claim if succeeds { result.divides(@value(), divisor.value()) }
+  claim if succeeds {
+    is_nearest(result.quotient.value(), @value(), divisor.value())
+  } by {
+    half_is_nearest(result.quotient.value(), @value(), divisor.value())
+  }
+
+  claim if succeeds and result.is_tie(divisor.value()) {
+    match ties {
+      :to_even => result.quotient.value() % 2 == 0
+      :away_from_zero => (result.quotient.value() * divisor.value()).abs() > @value().abs()
+    }
+  }
+
   below = @div_rem_floored(divisor)
   above = below.step_up(divisor)
   if below.remainder.magnitude.is_less(above.remainder.magnitude) { return below }
   if above.remainder.magnitude.is_less(below.remainder.magnitude) { return above }
 
   is_below_chosen = match ties {
-    :to_even => below.quotient.div_rem_truncated(BigInt(2)).remainder.is_zero()
+    :to_even => below.quotient.is_even()
     :away_from_zero => below.quotient.negative
   }
 
   if is_below_chosen { below } else { above }
 }
 
+fn BigInt.is_even(self) -> Bool fails Error {
+  claim succeeds and result == (@value() % 2 == 0)
+
+  @div_rem_truncated(BigInt(2)).remainder.is_zero()
+}
+
 // The same division, with a quotient that's greater by 1.
 fn Division.step_up(self, divisor: BigInt) -> Division {
   Division { quotient: @quotient.add(BigInt(1)), remainder: @remainder.sub(divisor) }
+}
+
+proof fn half_is_nearest(quotient: Int, dividend: Int, divisor: Int) {
+  require 2 * (dividend - quotient * divisor).abs() <= divisor.abs()
+  claim is_nearest(quotient, dividend, divisor)
 }

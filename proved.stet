@@ -75,6 +75,9 @@ pub fn every_call_ends(
   _ = a.div_rem_truncated(b) catch _ {}
   _ = a.div_rem_floored(b) catch _ {}
   _ = a.div_rem_euclidean(b) catch _ {}
+  _ = a.div_rem_ceiling(b) catch _ {}
+  _ = a.div_rem_half_even(b) catch _ {}
+  _ = a.div_rem_half_away(b) catch _ {}
   _ = a.pow(n, limit) catch _ {}
   _ = a.pow_mod(b, c) catch _ {}
   _ = a.root(n) catch _ {}
