@@ -60,6 +60,7 @@ pub fn every_call_ends(
   a: BigInt,
   b: BigInt,
   c: BigInt,
+  weights: [BigInt],
   n: Int,
   limit: Int?,
   wide: i128,
@@ -78,6 +79,7 @@ pub fn every_call_ends(
   _ = a.div_rem_ceiling(b) catch _ {}
   _ = a.div_rem_half_even(b) catch _ {}
   _ = a.div_rem_half_away(b) catch _ {}
+  _ = a.split(weights) catch _ {}
   _ = a.pow(n, limit) catch _ {}
   _ = a.pow_mod(b, c) catch _ {}
   _ = a.root(n) catch _ {}
