@@ -12,13 +12,76 @@ pub table Style | decimal_mark: u8 | group_mark: u8? {
   point_grouped | ','              | '.'
 }
 
+// Where the whole part of an amount with no sign ends.
+pub spec fn point_of(text: [u8], style: Style) -> Int {
+  text.find_where(byte => byte == style.decimal_mark) else text.size
+}
+
+pub spec fn whole_part(text: [u8], style: Style) -> [u8] { text[..point_of(text, style)] }
+
+pub spec fn fraction_part(text: [u8], style: Style) -> [u8] {
+  text[min(point_of(text, style) + 1, text.size)..]
+}
+
+// One to three digits that don't begin with 0, and then groups of three, each after a group mark.
+pub spec fn is_grouped(whole: [u8], style: Style) -> Bool {
+  whole.size % 4 != 0 and whole[0] != '0' and every at, byte in whole {
+    if (whole.size - at) % 4 == 0 { byte == style.group_mark } else { byte.is_digit() }
+  }
+}
+
+pub spec fn is_whole_part(whole: [u8], style: Style) -> Bool {
+  (whole.size > 0 and digits.are_digits(whole, 10)) or is_grouped(whole, style)
+}
+
+// A whole part, and then optionally the decimal mark and at least one digit.
+pub spec fn is_unsigned_amount(text: [u8], style: Style) -> Bool {
+  is_whole_part(whole_part(text, style), style)
+    and point_of(text, style) != text.size - 1
+    and digits.are_digits(fraction_part(text, style), 10)
+}
+
+pub spec fn is_amount(text: [u8], style: Style) -> Bool {
+  is_unsigned_amount(unsigned(text), style)
+}
+
+// What a whole part and a fraction spell, if their marks are ignored.
+pub spec fn spelled_without_marks(whole: [u8], fraction: [u8]) -> Int {
+  digits.spelled(whole.filter(byte => byte.is_digit()) + fraction, 10)
+}
+
+// The amount is exactly this many units of 10^-places.
+pub spec fn is_worth(text: [u8], units: Int, places: Int, style: Style) -> Bool {
+  fraction = fraction_part(unsigned(text), style)
+  written = spelled_without_marks(whole_part(unsigned(text), style), fraction)
+  units * Int(10).power(fraction.size)
+    == (if text.size > 0 and text[0] == '-' { -written } else { written }) * Int(10).power(places)
+}
+
+pub spec fn fits_places(fraction: [u8], places: Int) -> Bool {
+  every at, digit in fraction { at < places or digit == '0' }
+}
+
 // Reads an optional + or -, a whole part, and optionally the style's decimal mark and some digits.
 // Nothing is rounded, so any digits beyond the places, which are from 0 to 1,000, have to be zeros.
 pub fn BigInt.parse_amount(text: Str, places: Int, style: Style = :plain) -> BigInt fails Error {
+  claim if not (0 <= places <= 1000) {
+    fails :invalid_places
+  } else if unsigned(text.bytes).size == 0 {
+    fails :no_digits
+  } else if not is_amount(text.bytes, style) {
+    fails :malformed(_)
+  } else if not fits_places(fraction_part(unsigned(text.bytes), style), places) {
+    fails :inexact
+  } else {
+    succeeds and is_worth(text.bytes, result.value(), places, style)
+  }
+
   if not (0 <= places <= max_places) { fail :invalid_places }
   negative = text.get(0) == '-'
   start = if negative or text.get(0) == '+' { 1 } else { 0 }
   rest = text.bytes[start..]
+  prove rest == unsigned(text.bytes)
   if rest.is_empty() { fail :no_digits }
 
   match scan_amount(rest, style) {
@@ -34,11 +97,21 @@ type Scan = whole_part_ends(Size) | malformed(Size)
 
 // Checks the form of an amount that has no sign.
 fn scan_amount(text: [u8], style: Style) -> Scan {
+  claim if result is :whole_part_ends(point) {
+    is_unsigned_amount(text, style) and point == point_of(text, style)
+  }
+
+  claim if result is :malformed(at) { at <= text.size and not is_unsigned_amount(text, style) }
+
   var point = text.skip(0, decimal_digits)
   if point == 0 { return :malformed(0) }
 
   if point <= 3 and text[0] != '0' {
     while point < text.size and text[point] == style.group_mark {
+      invariant point <= text.size and is_grouped(text[..point], style)
+      invariant point == text.size or not text[point].is_digit()
+      decreases text.size - point
+
       end = text.skip(point + 1, decimal_digits)
       if end != point + 4 { return :malformed(min(end, point + 4)) }
       point = end
@@ -56,12 +129,25 @@ fn scan_amount(text: [u8], style: Style) -> Scan {
 
 // Returns how many of the smallest unit an amount's two parts make, if that's a whole number.
 fn count_units(whole: [u8], fraction: [u8], places: Size) -> Natural? {
+  proved require digits.are_digits(fraction, 10)
+  claim (result is not none) == fits_places(fraction, places)
+  claim if result is some(count) {
+    count.value() * Int(10).power(fraction.size)
+      == spelled_without_marks(whole, fraction) * Int(10).power(places)
+  }
+
   kept = fraction.first_items(places)
   if fraction[kept.size..].any(digit => digit != '0') { return none }
 
   var units = whole.filter(byte => byte.is_digit())
+  spec written = units + fraction
   units.extend(kept)
+  spec shared = units
   units.grow_by(places - kept.size, '0')
+  proof digits.trailing_zeros_scale(shared, units)
+  proof digits.trailing_zeros_scale(shared, written)
+  proof power_of_sum(10, kept.size, places - kept.size)
+  proof power_of_sum(10, kept.size, fraction.size - kept.size)
   digits.parse(units, 10)
 }
 

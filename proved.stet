@@ -65,6 +65,7 @@ pub fn every_call_ends(
   limit: Int?,
   wide: i128,
   text: Str,
+  style: bigint.Style,
   error: bigint.Error,
 ) {
   claim terminates
@@ -92,4 +93,5 @@ pub fn every_call_ends(
   _ = a.to_i128() catch _ {}
   _ = a.to_radix(n) catch _ {}
   _ = BigInt.parse(text, n) catch _ {}
+  _ = BigInt.parse_amount(text, n, style) catch _ {}
 }

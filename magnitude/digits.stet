@@ -50,6 +50,15 @@ proof fn split_digits(digits: [u8], at: Int, radix: Int) {
   if at < digits.size { split_digits(digits[..digits.size - 1], at, radix) }
 }
 
+// Each zero at the end of some decimal digits multiplies them by 10.
+pub proof fn trailing_zeros_scale(front: [u8], digits: [u8]) {
+  require front.is_prefix_of(digits), every at in front.size..digits.size { digits[at] == '0' }
+  claim spelled(digits, 10) == spelled(front, 10) * Int(10).power(digits.size - front.size)
+  decreases digits.size
+
+  if front.size < digits.size { trailing_zeros_scale(front, digits[..digits.size - 1]) }
+}
+
 // A number has only one canonical spelling.
 pub proof fn spelling_is_unique(a: [u8], b: [u8], radix: Int) {
   require 2 <= radix <= 36, are_canonical(a, radix), are_canonical(b, radix)
