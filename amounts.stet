@@ -45,6 +45,24 @@ pub spec fn is_amount(text: [u8], style: Style) -> Bool {
   is_unsigned_amount(unsigned(text), style)
 }
 
+// Bytes of any length, where a `[u8]` would only range over those that fit in a List.
+pub spec data AnyText { bytes: List<u8> }
+
+// Some amount with no sign begins with these bytes.
+pub spec fn can_begin_amount(front: [u8], style: Style) -> Bool {
+  any text: AnyText {
+    front.is_prefix_of(text.bytes) and is_unsigned_amount(text.bytes, style)
+  }
+}
+
+// This is the offset of the first byte that can't follow what's before it, or the text's size if
+// there's no such byte.
+pub spec fn goes_wrong_at(text: [u8], at: Int, style: Style) -> Bool {
+  0 <= at <= text.size
+    and can_begin_amount(text[..at], style)
+    and (at == text.size or not can_begin_amount(text[..at + 1], style))
+}
+
 // What a whole part and a fraction spell, if their marks are ignored.
 pub spec fn spelled_without_marks(whole: [u8], fraction: [u8]) -> Int {
   digits.spelled(whole.filter(byte => byte.is_digit()) + fraction, 10)
@@ -65,12 +83,13 @@ pub spec fn fits_places(fraction: [u8], places: Int) -> Bool {
 // Reads an optional + or -, a whole part, and optionally the style's decimal mark and some digits.
 // Nothing is rounded, so any digits beyond the places, which are from 0 to 1,000, have to be zeros.
 pub fn BigInt.parse_amount(text: Str, places: Int, style: Style = :plain) -> BigInt fails Error {
+  spec sign_size = text.size - unsigned(text.bytes).size
   claim if not (0 <= places <= 1000) {
     fails :invalid_places
   } else if unsigned(text.bytes).size == 0 {
     fails :no_digits
   } else if not is_amount(text.bytes, style) {
-    fails :malformed(_)
+    fails :malformed(at) and goes_wrong_at(unsigned(text.bytes), at - sign_size, style)
   } else if not fits_places(fraction_part(unsigned(text.bytes), style), places) {
     fails :inexact
   } else {
@@ -101,10 +120,15 @@ fn scan_amount(text: [u8], style: Style) -> Scan {
     is_unsigned_amount(text, style) and point == point_of(text, style)
   }
 
-  claim if result is :malformed(at) { at <= text.size and not is_unsigned_amount(text, style) }
+  claim if result is :malformed(at) {
+    not is_unsigned_amount(text, style) and goes_wrong_at(text, at, style)
+  }
 
   var point = text.skip(0, decimal_digits)
-  if point == 0 { return :malformed(0) }
+  if point == 0 {
+    proof needs_a_first_digit(text, style)
+    return :malformed(0)
+  }
 
   if point <= 3 and text[0] != '0' {
     while point < text.size and text[point] == style.group_mark {
@@ -113,15 +137,26 @@ fn scan_amount(text: [u8], style: Style) -> Scan {
       decreases text.size - point
 
       end = text.skip(point + 1, decimal_digits)
-      if end != point + 4 { return :malformed(min(end, point + 4)) }
+      if end != point + 4 {
+        proof group_goes_wrong(text, point, min(end, point + 4), style)
+        return :malformed(min(end, point + 4))
+      }
+
       point = end
     }
   }
 
   if point < text.size {
-    if text[point] != style.decimal_mark { return :malformed(point) }
+    if text[point] != style.decimal_mark {
+      proof mark_goes_wrong(text, point, style)
+      return :malformed(point)
+    }
+
     end = text.skip(point + 1, decimal_digits)
-    if end == point + 1 or end < text.size { return :malformed(end) }
+    if end == point + 1 or end < text.size {
+      proof fraction_goes_wrong(text, point, end, style)
+      return :malformed(end)
+    }
   }
 
   :whole_part_ends(point)

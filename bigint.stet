@@ -7,6 +7,7 @@ pub module
 must only panic explicitly
 
 part amounts, bits, division, powers, splitting, text
+part proofs/amounts
 
 import u128
 import ./magnitude/bitwise { Pattern, Position }
