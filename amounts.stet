@@ -186,31 +186,78 @@ fn count_units(whole: [u8], fraction: [u8], places: Size) -> Natural? {
   digits.parse(units, 10)
 }
 
+// The whole part has no needless zeros, and is grouped if the style and its length call for that.
+pub spec fn is_printed_whole(whole: [u8], style: Style) -> Bool {
+  is_whole_part(whole, style)
+    and (whole.size == 1 or whole[0] != '0')
+    and (whole.size <= 3 or style == :plain or is_grouped(whole, style))
+}
+
+// The text spells n units with exactly this many places, no +, and a - just if n is negative.
+pub spec fn is_printed_amount(text: [u8], n: Int, places: Int, style: Style) -> Bool {
+  is_amount(text, style)
+    and is_worth(text, n, places, style)
+    and (if n < 0 { text[0] == '-' } else { text[0].is_digit() })
+    and is_printed_whole(whole_part(unsigned(text), style), style)
+    and fraction_part(unsigned(text), style).size == places
+}
+
 // Writes an amount with exactly this many decimal places, from 0 to 1,000, and a - in front if it's
 // negative.
 pub fn BigInt.format_amount(self, places: Int, style: Style = :plain) -> Text fails Error {
+  claim if 0 <= places <= 1000 {
+    succeeds and is_printed_amount(result.bytes, @value(), places, style)
+  } else {
+    fails :invalid_places
+  }
+
   if not (0 <= places <= max_places) { fail :invalid_places }
 
   // Zeros in front fill the places, and leave a digit for the whole part.
   significant = digits.format(@magnitude, 10)
-  padded = List.filled(max(0, places + 1 - significant.size), u8('0')) + significant
+  zeros = max(0, places + 1 - significant.size)
+  padded = List.filled(zeros, u8('0')) + significant
   point = padded.size - places
 
+  proof digits.leading_zeros_add_nothing(padded, zeros)
+  prove digits.spelled(padded, 10) == @magnitude.value()
   var bytes = with_groups(padded[..point], style)
+  spec whole = bytes
+  prove whole.filter(byte => byte.is_digit()) + padded[point..] == padded
   if places > 0 {
     bytes.push(style.decimal_mark)
     bytes.extend(padded[point..])
   }
 
+  spec body = bytes
+  prove point_of(body, style) == whole.size
+  prove whole_part(body, style) == whole and fraction_part(body, style) == padded[point..]
   if @negative { bytes.insert(0, '-') }
+  prove unsigned(bytes) == body
+  prove is_printed_amount(bytes, @value(), places, style)
   bytes.into_text() else panic("digits and marks are ASCII")
 }
 
 // Puts the style's group mark, if it has one, before each three digits, counting from the end.
 fn with_groups(whole: [u8], style: Style) -> List<u8> {
+  proved require digits.are_canonical(whole, 10)
+  claim is_printed_whole(result, style) and result.filter(byte => byte.is_digit()) == whole
+
   mark = style.group_mark else return copy whole
   var bytes = List<u8>()
+  spec missing = 2 - (whole.size - 1) % 3  // The first group is this many digits short of three.
   for at, digit in whole {
+    invariant bytes.filter(byte => byte.is_digit()) == whole[..at]
+    invariant if at == 0 {
+      bytes.size == 0
+    } else {
+      bytes.size == at + (at + missing - 1) / 3 and bytes[0] == whole[0]
+    }
+
+    invariant every i, byte in bytes {
+      if (i + missing) % 4 == 3 { byte == mark } else { byte.is_digit() }
+    }
+
     if at > 0 and (whole.size - at) % 3 == 0 { bytes.push(mark) }
     bytes.push(digit)
   }

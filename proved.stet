@@ -37,6 +37,14 @@ pub fn reads_back_from_text(n: BigInt, radix: Int) -> Bool {
   same(BigInt.parse(n.to_radix(radix), radix), n) and same(BigInt.parse("{n}"), n)
 }
 
+pub fn reads_back_as_an_amount(n: BigInt, places: Int, style: bigint.Style) -> Bool {
+  require 0 <= places <= 1000
+  claim succeeds and result
+
+  proof power_grows_with_exponent(10, 0, places)
+  same(BigInt.parse_amount(n.format_amount(places, style), places, style), n)
+}
+
 pub fn reads_back_from_json(n: BigInt) -> Bool {
   claim result
 
@@ -92,6 +100,7 @@ pub fn every_call_ends(
   _ = a.to_u64() catch _ {}
   _ = a.to_i128() catch _ {}
   _ = a.to_radix(n) catch _ {}
+  _ = a.format_amount(n, style) catch _ {}
   _ = BigInt.parse(text, n) catch _ {}
   _ = BigInt.parse_amount(text, n, style) catch _ {}
 }
