@@ -1,5 +1,5 @@
 # bigint
-Signed integers of any size for Stet programs, with Karatsuba multiplication, three kinds of division, powers, roots and bit operations. Nothing overflows, and an operation that has no answer fails with an error.
+Signed integers of any size for Stet programs, with Karatsuba multiplication, six kinds of division, powers, roots, bit operations and a ledger's amounts. Nothing overflows, and an operation that has no answer fails with an error.
 
 Add the package with `stet add PATH/TO/THIS/FOLDER local/bigint`, and then:
 
@@ -38,6 +38,8 @@ demo/main.stet totals a ledger and makes an exact orientation test.
 | `div_rem_truncated(b)` | Returns a `quotient`, and a `remainder` with the dividend's sign | `:division_by_zero` |
 | `div_rem_floored(b)` | The same, with the divisor's sign | `:division_by_zero` |
 | `div_rem_euclidean(b)` | The same, with a remainder that's never negative | `:division_by_zero` |
+| `div_rem_ceiling(b)` | Rounds the quotient up, so the remainder has the opposite sign to the divisor | `:division_by_zero` |
+| `div_rem_half_even(b)`, `div_rem_half_away(b)` | Round the quotient to the nearest. A tie goes to the even one, or away from zero | `:division_by_zero` |
 | `pow(n, limit = none)` | Raises to the power of an Int | `:negative_exponent`, `:too_large` |
 | `pow_mod(exponent, modulus)` | The Euclidean remainder of a power. Both are BigInts | `:division_by_zero`, `:negative_exponent` |
 | `sqrt()`, `root(degree)` | Roots, rounded toward zero | `:invalid_degree`, `:even_root_of_negative` |
@@ -45,10 +47,37 @@ demo/main.stet totals a ledger and makes an exact orientation test.
 | `bit_and(b)`, `bit_or(b)`, `bit_xor(b)`, `bit_not()` | Treat a negative number as two's complement, with endless ones in front | |
 | `has_bit(n)` | Tests one bit of that form | `:negative_shift` |
 | `bit_length()` | Counts the bits of the absolute value | |
+| `BigInt.parse_amount(text, places, style = :plain)` | Reads a decimal as a count of its smallest unit | `:invalid_places`, `:no_digits`, `:malformed(offset)`, `:inexact` |
+| `format_amount(places, style = :plain)` | Prints such a count with exactly that many places | `:invalid_places` |
+| `split(weights)` | Returns a share for each weight, and they add up to the number | `:negative_weight`, `:division_by_zero` |
 
 Each failure is a case of `bigint.Error`. A BigInt can be the key of a Map or a Set. In your own claims, `n.value()` is the integer that it stands for.
 
 In JSON, a BigInt is always written as its decimal text, in quotes. It's read from that, or exactly from a bare integer of any length, so both `"12"` and `12` are 12. A fraction or an exponent is refused, even in `12.0` or `1e2`.
+
+## Amounts
+An amount is an ordinary BigInt that counts the smallest unit, such as cents. This reads an invoice, adds a tax of 5%, and splits the total among three payers:
+
+```stet
+import local/bigint { BigInt }
+
+fn main() {
+  net = BigInt.parse_amount("1,234.50", 2, :comma_grouped)          // 123450
+  tax = net.mul(BigInt(5)).div_rem_half_even(BigInt(100)).quotient  // 6172
+  total = net.add(tax)
+  Console.print(total.format_amount(2, :comma_grouped))  // 1,296.22
+
+  for share in total.split([BigInt(3), BigInt(2), BigInt(2)]) {
+    Console.print(share.format_amount(2, :comma_grouped))  // 555.52, 370.35 and 370.35
+  }
+}
+```
+
+The places are from 0 to 1,000. A `bigint.Style` is `:plain` (1234.50), `:comma_grouped` (1,234.50) or `:point_grouped` (1.234,50).
+
+**Reading** takes an optional `+` or `-`, a whole part, and optionally the decimal mark and at least one digit. In a grouped style, the whole part may be just digits, or grouped in full with no 0 in front. Nothing is rounded, so with 2 places "12.500" is 1250, and "12.505" fails with `:inexact`. An empty text or a lone sign fails with `:no_digits`. Any other bad text is `:malformed`, with the offset of the first byte that can't follow what's before it, or the text's size if it only ends too soon.
+
+**Splitting** first gives each weight its exact share, rounded down. The units that are left go, one each, to those that lost the largest fraction, and to the earlier in a tie. A weight of 0 gets 0. A negative total gives the shares of its absolute value, negated, so a refund undoes its charge. With no weights, or only zeros, it fails with `:division_by_zero`.
 
 ## Speed and size
 A number is a sign and a list of 64-bit limbs, and one below 2^128 isn't kept on the heap. Karatsuba's method is used from 24 limbs, which is about 460 digits. Division and printing take quadratic time, except for printing in a radix that's a power of two. These times are from one core of an x86-64 server, and bench/main.stet measures sizes up to 19,000 digits.
@@ -59,6 +88,8 @@ A number is a sign and a list of 64-bit limbs, and one below 2^128 isn't kept on
 | 600 | 0.8 µs | 1.6 µs | 1.9 µs | 3.5 µs |
 | 19,000 | 0.2 ms | 0.9 ms | 0.3 ms | 0.6 ms |
 | 1,000,000 | 0.1 s | 2.5 s | 0.1 s | 1.3 s |
+
+An amount takes about as long to read or print as an integer with as many digits. A split makes a product and a division for each weight, and one sort. Among a million holders, that takes about 0.6 s, or 1.4 s with weights of 280 bits.
 
 For a power of two, use `shl`, which takes linear time where `pow` multiplies. `has_bit` of a negative number scans the zeros at its low end on each call.
 
@@ -77,22 +108,27 @@ For numbers of every size, as long as memory lasts:
 - Sums, differences, products, powers, modular powers and comparisons give the mathematical answer. Karatsuba's method and the schoolbook's both give the exact product, so they agree.
 - `mul` never uses the schoolbook method on two operands of 24 limbs or more, even inside its recursion. If neither has more than 16 × 2^k limbs, it multiplies at most 256 × 3^k pairs of limbs, where the schoolbook method could need 256 × 4^k.
 - Two BigInts are `==` just when they're the same integer, and the ring laws hold (proved.stet).
-- Under each kind of division, quotient times divisor plus remainder is the dividend. The remainder is smaller in size than the divisor, and is 0 or has the sign in the table.
+- Under each kind of division, quotient times divisor plus remainder is the dividend. The remainder is smaller in size than the divisor, and is 0 or has the sign in the table, where that gives one.
+- No integer is closer to the true quotient than a nearest one, and a tie goes the way that the call's name says.
 - Long division's estimate of each limb of the quotient is corrected at most twice from the top limbs, and at most once at full length, so no rare operand can stall it there.
 - A root is the true root rounded toward zero.
 - Shifts multiply or divide by a power of two, and every bit of an AND, OR, XOR or NOT is what two's complement gives. `has_bit(n)` is true just when `shr(n)` is odd.
 - A conversion to a machine integer gives the same number if it fits, and otherwise fails.
 - `parse` accepts just a sign and digits as above, and returns the number that they spell. With a valid radix, it fails with `:no_digits` if nothing follows the optional sign, and otherwise gives the offset of the first bad byte. The reader that JSON calls accepts the same decimal text.
 - What's printed is the number's one plain spelling: a `-` just if it's negative, and then lower-case digits with no needless zeros. It reads back as the same number, and so does its JSON.
+- `parse_amount` accepts just the texts above, and returns exactly the amount that they spell. Otherwise it fails for the places, then for the text's form, with the offset above, and then as inexact.
+- A printed amount has exactly its places, no needless zeros, a `-` just if it's negative, and groups just when its style and length call for them. It reads back as the same number, with the same places and style.
+- A split's shares add up to the total, and each is less than one unit from its exact share. Those that are rounded away from zero are the ones that would have lost the most, and the earlier in a tie.
 - A call fails just in the cases that the table names, such as a zero divisor, and otherwise succeeds. `shl` and `pow` only fail with `:too_large` if the result is over the caller's limit, or no BigInt could hold it.
 - A limit never changes an answer, never lets a longer one through, and is never the reason for refusing one that fits. A refused shift is never made, and `pow` never sets out to compute a power of more than twice the limit's bits. The length of one that it does compute is checked on every call that has a limit.
 - No call loops forever, overflows, indexes out of range or panics, unless it runs out of stack. That's proved for the calls that proved.stet lists, which are all of those above.
 
 ## What's only tested or checked at run time
-- Tests cover the words of all ten errors, and a number's use as a key.
+- Tests cover the words of all fourteen errors, and a number's use as a key.
+- Which two marks each style uses is only tested, since the claims on amounts read them from the same table as the code.
 - Reading JSON numbers without quotes, and refusing those with a fraction or an exponent, is only tested.
-- The only limit that's proved on a whole call's work is `mul`'s. It goes by the longer operand, and counts the calls of `multiply_add`, but not the sums and copies around them. On one size each, tests/work.tests limits all the work of a long product, a product with one short operand, division, powers, roots, parsing, printing, sums, shifts, AND, OR, XOR and NOT. Nothing checks the times in the table.
+- The only limit that's proved on a whole call's work is `mul`'s. It goes by the longer operand, and counts the calls of `multiply_add`, but not the sums and copies around them. On one size each, tests/work.tests limits all the work of a long product, a product with one short operand, division, powers, roots, parsing, printing, splits, sums, shifts, AND, OR, XOR and NOT. Nothing checks the times in the table.
 - The time and memory that a limit's refusal takes are only tested, on a few cases in tests/work.tests.
 - Stack depth is checked at run time. Recursion is meant to grow only with the logarithm of a number's length, but that isn't proved.
 - No limit on memory is proved. tests/memory.tests checks that each operation's result holds memory in proportion to its own size, and not to its operands'.
-- Tests also compare the operations with machine integers, with a plain schoolbook product and with Stet's own `big`. test/large.stet runs them on a million digits, and a shift on a billion bits.
+- Tests also compare the operations with machine integers, with a plain schoolbook product and with Stet's own `big`. test/large.stet runs them on a million digits, a shift on a billion bits, and a split among a million holders. Reading amounts and splitting are also compared with slow, plain models.
