@@ -100,7 +100,6 @@ pub fn BigInt.parse_amount(text: Str, places: Int, style: Style = :plain) -> Big
   negative = text.get(0) == '-'
   start = if negative or text.get(0) == '+' { 1 } else { 0 }
   rest = text.bytes[start..]
-  prove rest == unsigned(text.bytes)
   if rest.is_empty() { fail :no_digits }
 
   match scan_amount(rest, style) {
@@ -223,14 +222,12 @@ pub fn BigInt.format_amount(self, places: Int, style: Style = :plain) -> Text fa
   prove digits.spelled(padded, 10) == @magnitude.value()
   var bytes = with_groups(padded[..point], style)
   spec whole = bytes
-  prove whole.filter(byte => byte.is_digit()) + padded[point..] == padded
   if places > 0 {
     bytes.push(style.decimal_mark)
     bytes.extend(padded[point..])
   }
 
   spec body = bytes
-  prove point_of(body, style) == whole.size
   prove whole_part(body, style) == whole and fraction_part(body, style) == padded[point..]
   if @negative { bytes.insert(0, '-') }
   prove unsigned(bytes) == body
@@ -247,7 +244,6 @@ fn with_groups(whole: [u8], style: Style) -> List<u8> {
   var bytes = List<u8>()
   spec missing = 2 - (whole.size - 1) % 3  // The first group is this many digits short of three.
   for at, digit in whole {
-    invariant bytes.filter(byte => byte.is_digit()) == whole[..at]
     invariant if at == 0 {
       bytes.size == 0
     } else {

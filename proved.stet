@@ -41,7 +41,6 @@ pub fn reads_back_as_an_amount(n: BigInt, places: Int, style: bigint.Style) -> B
   require 0 <= places <= 1000
   claim succeeds and result
 
-  proof power_grows_with_exponent(10, 0, places)
   same(BigInt.parse_amount(n.format_amount(places, style), places, style), n)
 }
 

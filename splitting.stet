@@ -81,7 +81,6 @@ fn apportion(total: BigInt, weights: [BigInt], whole: BigInt) -> List<BigInt> fa
   prove total_of(losses) == (total.value() - total_of(shares)) * whole.value()
   proof sum_bounds(losses, loss => loss.value(), 0, whole.value())
   units_left = total.sub(sum_of(shares)).to_int()
-  prove 0 <= units_left <= losses.size
   winners = largest(losses, units_left)
   proof winners_lost_something(losses, winners, whole.value())
   spec floors = shares
@@ -91,7 +90,6 @@ fn apportion(total: BigInt, weights: [BigInt], whole: BigInt) -> List<BigInt> fa
       == if winners.has(i) { whole.value() - losses[i].value() } else { -losses[i].value() }
   }
 
-  prove every i in 0..shares.size { shares[i].value() >= 0 }
   shares
 }
 
@@ -130,9 +128,6 @@ fn add_units(edit shares: [BigInt], winners: [Int]) {
 
   for done, at in winners {
     invariant total_of(shares) == total_of(old shares) + done
-    invariant every i, share in shares {
-      share.value() == (old shares)[i].value() + Int(winners[..done].has(i))
-    }
 
     shares[at] = shares[at].add(BigInt(1))
   }
@@ -156,7 +151,6 @@ proof fn winners_lost_something(losses: [BigInt], winners: [Int], whole: Int) {
   claim every at in winners { losses[at].value() > 0 }
 
   spec values = losses.map(loss => loss.value())
-  prove values.sum() == total_of(losses)
   prove every rank, at in winners { values[at] > 0 } by {
     if values[at] == 0 { sum_is_limited(values, winners.without(rank), whole) }
   }

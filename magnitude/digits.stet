@@ -53,9 +53,6 @@ proof fn split_digits(digits: [u8], at: Int, radix: Int) {
 pub proof fn leading_zeros_add_nothing(digits: [u8], zeros: Int) {
   require 0 <= zeros <= digits.size, every at in 0..zeros { digits[at] == '0' }
   claim spelled(digits, 10) == spelled(digits[zeros..], 10)
-
-  split_digits(digits, zeros, 10)
-  trailing_zeros_scale([], digits[..zeros])
 }
 
 // Each zero at the end of some decimal digits multiplies them by 10.

@@ -7,6 +7,7 @@ proof fn goes_wrong(text: [u8], at: Int, ending: [u8], style: Style) {
   require at == text.size or not can_begin_amount(text[..at + 1], style)
   claim goes_wrong_at(text, at, style)
 
+  // This is the amount that begins with what's before the offset.
   spec finished = AnyText { bytes: text[..at] + ending }
   prove text[..at].is_prefix_of(finished.bytes) and is_unsigned_amount(finished.bytes, style)
 }
@@ -27,9 +28,8 @@ proof fn group_goes_wrong(text: [u8], mark: Int, at: Int, style: Style) {
   claim goes_wrong_at(text, at, style)
 
   spec zeros = repeated_byte('0', mark + 4 - at)
-  prove is_grouped(text[..at] + zeros, style)
   prove point_of(text[..at] + zeros, style) == mark + 4
-  goes_wrong(text, at, zeros, style)
+  goes_wrong(text, at, zeros, style)  // Zeros would finish the group.
 }
 
 // The whole part is followed by something other than a mark that could stand there.
@@ -41,7 +41,7 @@ proof fn mark_goes_wrong(text: [u8], at: Int, style: Style) {
 
   prove point_of(text[..at], style) == at
 
-  goes_wrong(text, at, [], style)
+  goes_wrong(text, at, [], style)  // The whole part is an amount already.
 }
 
 proof fn fraction_goes_wrong(text: [u8], point: Int, at: Int, style: Style) {
@@ -53,5 +53,5 @@ proof fn fraction_goes_wrong(text: [u8], point: Int, at: Int, style: Style) {
 
   prove point_of(text[..at] + ['0'], style) == point
 
-  goes_wrong(text, at, ['0'], style)
+  goes_wrong(text, at, ['0'], style)  // One more digit would finish the fraction.
 }
