@@ -131,4 +131,5 @@ For numbers of every size, as long as memory lasts:
 - The time and memory that a limit's refusal takes are only tested, on a few cases in tests/work.tests.
 - Stack depth is checked at run time. Recursion is meant to grow only with the logarithm of a number's length, but that isn't proved.
 - No limit on memory is proved. tests/memory.tests checks that each operation's result holds memory in proportion to its own size, and not to its operands'.
-- Tests also compare the operations with machine integers, with a plain schoolbook product and with Stet's own `big`. test/large.stet runs them on a million digits, a shift on a billion bits, and a split among a million holders. Reading amounts and splitting are also compared with slow, plain models.
+- Tests also compare the operations with machine integers, with a plain schoolbook product and with Stet's own `big`. test/large.stet runs them on a million digits, and a shift on a billion bits.
+- Reading amounts and splitting are also compared with slow, plain models. test/ledger.stet runs amounts and the rounded divisions on a million digits, and splits among a million holders.

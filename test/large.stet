@@ -1,5 +1,5 @@
-// Runs each operation on numbers of up to a million digits, and a split among a million holders,
-// which is too slow for an ordinary test. The digits that are spelled out here came from Python.
+// Runs each operation on numbers of up to a million digits, which is too slow for an ordinary test.
+// The digits that are spelled out here came from Python.
 import bigint { BigInt }
 import json
 
@@ -11,20 +11,6 @@ fn confirm(what: Str, holds: Bool) {
 fn is_too_large(call: fn() -> BigInt fails bigint.Error) -> Bool {
   _ = call() catch e { return e == :too_large }
   false
-}
-
-fn confirm_payouts() {
-  holders = 1_000_000
-  tied = BigInt(2_500_000).split(List.filled(holders, BigInt(7)))
-  expected = List.filled(holders / 2, BigInt(3)) + List.filled(holders / 2, BigInt(2))
-  confirm("a payout to a million equal holders", tied == expected)
-
-  // The holdings are 1 to a million times a long number, shuffled. Every exact share is below one
-  // unit, so the largest holders get one each.
-  ranks = List.filled_by(holders, i => 1 + i * 7919 % holders)
-  scale = BigInt(10).pow(60)
-  shares = BigInt(400_000).split(ranks.map(rank => scale.mul(BigInt(rank))))
-  confirm("a payout to unequal holders", shares == ranks.map(rank => BigInt(Int(rank > 600_000))))
 }
 
 fn main() {
@@ -43,19 +29,6 @@ fn main() {
 
   division = product.sub(one).div_rem_euclidean(a)
   confirm("division", division.quotient == b.sub(one) and division.remainder == a.sub(one))
-
-  just_over = product.add(one)
-  confirm(
-    "ties to even",
-    just_over.div_rem_half_even(a) == bigint.Division { quotient: b, remainder: one },
-  )
-  confirm("ties away from zero", product.div_rem_half_away(a.add(a)).quotient == b.shr(1))
-  confirm("rounding up", just_over.div_rem_ceiling(a).quotient == b.add(one))
-
-  amount = product.format_amount(1000, :comma_grouped)
-  confirm("printing an amount", amount.starts_with("-766,701,903,") and amount.size == 1_334_445)
-  confirm("reading an amount", BigInt.parse_amount(amount + "0", 1000, :comma_grouped) == product)
-  confirm_payouts()
 
   half = BigInt(3).pow(500_000)
   confirm("a square root", a.sqrt() == half and a.sub(one).sqrt() == half.sub(one))
