@@ -1,7 +1,8 @@
 # Notes
 
 ## Open questions about the spec
-None.
+- What should a number that's too large for any float give? The ticket on floats only asks for the nearest one. SPEC.md says that a conversion that doesn't fit is an error, so `to_float` fails with `:out_of_range` just where IEEE 754 would round to an infinity. That's from 2^1024 - 2^970 in size, after scaling. A number between that and the largest float rounds to the largest float.
+- What should a NaN or an infinity give? The ticket doesn't say. Neither has an exact value, so `from_float` fails with `:not_finite`.
 
 ## Rules that must always hold
 1. A sum, a difference, a product or a power is exact at every size, so the ring laws hold, and Karatsuba's method gives the schoolbook answer.
@@ -19,6 +20,8 @@ None.
 13. A limit on `pow` or `shl` never changes an answer, never lets a longer one through, and is never the reason for refusing one that fits.
 14. An amount is read exactly or refused, and is never rounded. What's printed reads back as the same number, with the same places and style.
 15. A split never makes or loses a unit: the shares add up to the total, and each is less than one unit from its exact share.
+16. With a scale of 1,074, a finite float comes in exactly, and goes back out equal to the float that it was. So an orientation that's worked out from such coordinates has the true sign.
+17. A conversion from or to a float rounds just once: no integer on the way in, and no float on the way out, is closer to the true value than the one that's returned.
 
 ## Other rules
 - 0 to the power 0 is 1, and any modular power with a modulus of 1 or -1 is 0.
@@ -39,3 +42,6 @@ None.
 - A malformed amount's offset counts bytes from the start of the text, with its sign.
 - A negative weight is reported ahead of a zero sum of weights, and even for a total of 0.
 - A payout to a million holders takes seconds at most.
+- A scale out of range is reported ahead of a float that isn't finite, or a number that's too large for one.
+- -0.0 comes in as 0, so it goes back out as 0.0, which is `==` to it.
+- The time that `to_float` takes grows no faster than the number's length.
