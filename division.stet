@@ -10,12 +10,12 @@ pub spec fn Division.divides(self, dividend: Int, divisor: Int) -> Bool {
   @quotient.value() * divisor + @remainder.value() == dividend and -size < @remainder.value() < size
 }
 
-// No integer is closer to the true quotient than this one. Both distances are multiplied by the
-// divisor, to keep them whole.
+// This quotient is within a half of the true one, and no integer is closer. The distances are
+// multiplied by the divisor, to keep them whole. `other` can't be an Int, which has only 64 bits.
 pub spec fn is_nearest(quotient: Int, dividend: Int, divisor: Int) -> Bool {
-  every other: Int {
-    (dividend - quotient * divisor).abs() <= (dividend - other * divisor).abs()
-  }
+  distance = (dividend - quotient * divisor).abs()
+  2 * distance <= divisor.abs()
+    and every other: BigInt { distance <= (dividend - other.value() * divisor).abs() }
 }
 
 // The true quotient is halfway between this one and the next.
