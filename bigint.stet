@@ -6,7 +6,7 @@ pub module
 
 must only panic explicitly
 
-part amounts, bits, division, powers, splitting, text
+part amounts, bits, division, floats, powers, splitting, text
 part proofs/amounts
 
 import u128
@@ -45,6 +45,8 @@ pub type Error =
   | invalid_places
   | inexact
   | negative_weight
+  | invalid_scale
+  | not_finite
 
 Error is Shown {
   fn text(self) -> LogLine {
@@ -63,6 +65,8 @@ Error is Shown {
       :malformed(at) => "the amount has an unexpected character, or ends too soon, at offset {at}"
       :inexact => "the amount has a digit other than 0 beyond its decimal places"
       :negative_weight => "a weight can't be negative"
+      :invalid_scale => "a scale has to be from 0 to 10,000"
+      :not_finite => "a NaN or an infinity can't be converted to an integer"
     }
   }
 }

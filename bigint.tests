@@ -77,6 +77,8 @@ test message {
   :malformed(3)          => "the amount has an unexpected character, or ends too soon, at offset 3"
   :inexact               => "the amount has a digit other than 0 beyond its decimal places"
   :negative_weight       => "a weight can't be negative"
+  :invalid_scale         => "a scale has to be from 0 to 10,000"
+  :not_finite            => "a NaN or an infinity can't be converted to an integer"
 }
 
 // This also covers an error that's added later.

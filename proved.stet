@@ -71,6 +71,7 @@ pub fn every_call_ends(
   n: Int,
   limit: Int?,
   wide: i128,
+  float: F64,
   text: Str,
   style: bigint.Style,
   error: bigint.Error,
@@ -100,6 +101,7 @@ pub fn every_call_ends(
   _ = a.to_i128() catch _ {}
   _ = a.to_radix(n) catch _ {}
   _ = a.format_amount(n, style) catch _ {}
+  _ = BigInt.from_float(float, n) catch _ {}
   _ = BigInt.parse(text, n) catch _ {}
   _ = BigInt.parse_amount(text, n, style) catch _ {}
 }

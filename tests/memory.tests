@@ -37,6 +37,7 @@ type Operation =
   | bit_not
   | padded_parse
   | padded_amount
+  | scaled_float
 
 fn Operation.apply(self, a: BigInt, b: BigInt) -> BigInt {
   match self {
@@ -65,6 +66,7 @@ fn Operation.apply(self, a: BigInt, b: BigInt) -> BigInt {
       zeros = "0".repeat(a.bit_length() / 4)
       BigInt.parse_amount("{zeros}{b.abs()}.{zeros}", 2)
     }
+    :scaled_float => BigInt.from_float(F64(a.compare(b)) * 1e-300, min(a.bit_length(), 10_000))
   }
 }
 
