@@ -13,6 +13,9 @@ const step_scale = 1074
 const sign_bit: u64 = 1 << 63
 const fraction_bits = 52
 
+// The largest floats are a significand times 2^2045 steps.
+const max_shift = 2045
+
 // Returns the float's exact value times 2^scale, rounded to the nearest integer, and a tie to the
 // even one. The scale is from 0 to 10,000, and one of 1,074 loses nothing.
 pub fn BigInt.from_float(x: F64, scale: Int = 0) -> BigInt fails Error {
@@ -22,6 +25,25 @@ pub fn BigInt.from_float(x: F64, scale: Int = 0) -> BigInt fails Error {
   (significand, shift) = unpack(Int(x.bits() % sign_bit))
   size = BigInt(significand).times_power_of_two(shift + scale - step_scale)
   if x.bits() >= sign_bit { size.neg() } else { size }
+}
+
+// Returns the float that's nearest to this number divided by 2^scale, and in a tie the one whose
+// last bit is 0. A negative number that rounds to zero gives -0.0. Where IEEE 754 would round to an
+// infinity, this fails with :out_of_range.
+pub fn BigInt.to_float(self, scale: Int = 0) -> F64 fails Error {
+  if not 0 <= scale <= max_scale { fail :invalid_scale }
+  if @is_zero() { return 0.0 }
+
+  // The shift leaves a significand of 53 bits, or fewer for a subnormal float.
+  shift = max(@bit_length() + step_scale - scale - (fraction_bits + 1), 0)
+  if shift > max_shift { fail :out_of_range }
+  significand = @abs().times_power_of_two(step_scale - scale - shift).to_int()
+
+  // A significand that was rounded up to 2^53 carries into the exponent.
+  bits = u64((shift << fraction_bits) + significand)
+  nearest = F64.from_bits(if @negative { sign_bit + bits } else { bits })
+  if not nearest.is_finite() { fail :out_of_range }
+  nearest
 }
 
 // Returns the significand and the shift of a float with no sign, which is significand * 2^shift

@@ -99,3 +99,14 @@ test "one long weight isn't copied for each of the others" {
   shares = tasks.isolated(limits: at_most(25ms), () => BigInt(5).split(weights))
   expect shares[0] == BigInt(5)
 }
+
+test "the longest number that has a float is converted in linear time" {
+  number = BigInt(1).shl(11_023).sub(BigInt(1))
+  expect tasks.isolated(limits: at_most(40us), () => number.to_float(10_000)) == F64(1).ldexp(1023)
+}
+
+test "a number that's far too long for a float is refused without being copied" {
+  number = samples.of_size(10_000, 1).number()
+  limits = tasks.Limits { cpu: :total(10us), memory: 32 << 10 }
+  expect tasks.isolated(limits, () => number.to_float(10_000)) fails :out_of_range
+}
