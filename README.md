@@ -1,5 +1,5 @@
 # bigint
-Signed integers of any size for Stet programs, with Karatsuba multiplication, six kinds of division, powers, roots, bit operations and a ledger's amounts. Nothing overflows, and an operation that has no answer fails with an error.
+Signed integers of any size for Stet programs, with Karatsuba multiplication, six kinds of division, powers, roots, bit operations, a ledger's amounts and a geometry engine's floats. Nothing overflows, and an operation that has no answer fails with an error.
 
 Add the package with `stet add PATH/TO/THIS/FOLDER local/bigint`, and then:
 
@@ -31,6 +31,8 @@ demo/main.stet totals a ledger and makes an exact orientation test.
 |-|-|-|
 | `BigInt(n)` | Converts any machine integer | |
 | `to_int()`, `to_u64()`, `to_i128()` | Convert back | `:out_of_range` |
+| `BigInt.from_float(x, scale = 0)` | Returns the integer that's nearest to an F64 times 2^scale | `:invalid_scale`, `:not_finite` |
+| `to_float(scale = 0)` | Returns the F64 that's nearest to the number divided by 2^scale | `:invalid_scale`, `:out_of_range` |
 | `BigInt.parse(text, radix = 10)` | Reads an optional `+` or `-`, and digits in a radix from 2 to 36 | `:invalid_radix`, `:no_digits`, `:invalid_digit(offset)` |
 | `"{n}"`, `to_radix(radix)` | Print in decimal, or in any of those radixes | `:invalid_radix` |
 | `==`, `is_less(b)`, `compare(b)`, `sign()`, `is_zero()` | Compare. `compare` and `sign` return -1, 0 or 1 | |
@@ -79,6 +81,36 @@ The places are from 0 to 1,000. A `bigint.Style` is `:plain` (1234.50), `:comma_
 
 **Splitting** first gives each weight its exact share, rounded down. The units that are left go, one each, to those that lost the largest fraction, and to the earlier in a tie. A weight of 0 gets 0. A negative total gives the shares of its absolute value, negated, so a refund undoes its charge. With no weights, or only zeros, it fails with `:division_by_zero`.
 
+## Floats
+A scale is a count of binary places, from 0 to 10,000. A small one snaps a coordinate to a grid, and one of 1,074 loses nothing. This finds the exact orientation of three points that floats would put in line:
+
+```stet
+import local/bigint { BigInt }
+
+data Point { x: F64, y: F64 }
+
+fn span(from: F64, to: F64) -> BigInt {
+  BigInt.from_float(to, 1074).sub(BigInt.from_float(from, 1074))
+}
+
+// Twice the triangle's area: positive for a left turn, negative for a right one, and 0 in line.
+// A product's scale is the sum of its factors' scales, so this has a scale of 2,148.
+fn cross(a: Point, b: Point, c: Point) -> BigInt {
+  span(a.x, b.x).mul(span(a.y, c.y)).sub(span(a.y, b.y).mul(span(a.x, c.x)))
+}
+
+fn main() {
+  a = Point { x: 0.5, y: 0.5000000000000001 }  // That's 0.5 + 2^-53.
+  turn = cross(a, Point { x: 12.0, y: 12.0 }, Point { x: 24.0, y: 24.0 })
+  Console.print("{turn.sign()}")          // 1, which is a left turn
+  Console.print("{turn.to_float(2148)}")  // 1.3322676295501878e-15
+}
+```
+
+**Coming in,** a tie goes to the even integer, and -0.0 is 0. A NaN or an infinity fails with `:not_finite`.
+
+**Going out,** a tie goes to the float whose last bit is 0. Subnormal floats count, and so does zero. A negative number that rounds to zero gives -0.0, and any other zero is 0.0. The result is never an infinity: a quotient whose size is 2^1024 - 2^970 or more, which IEEE 754 would round to one, fails with `:out_of_range`.
+
 ## Speed and size
 A number is a sign and a list of 64-bit limbs, and one below 2^128 isn't kept on the heap. Karatsuba's method is used from 24 limbs, which is about 460 digits. Division and printing take quadratic time, except for printing in a radix that's a power of two. These times are from one core of an x86-64 server, and bench/main.stet measures sizes up to 19,000 digits.
 
@@ -124,7 +156,7 @@ For numbers of every size, as long as memory lasts:
 - No call loops forever, overflows, indexes out of range or panics, unless it runs out of stack. That's proved for the calls that proved.stet lists, which are all of those above.
 
 ## What's only tested or checked at run time
-- Tests cover the words of all fourteen errors, and a number's use as a key.
+- Tests cover the words of all sixteen errors, and a number's use as a key.
 - Which two marks each style uses is only tested, since the claims on amounts read them from the same table as the code.
 - Reading JSON numbers without quotes, and refusing those with a fraction or an exponent, is only tested.
 - The only limit that's proved on a whole call's work is `mul`'s. It goes by the longer operand, and counts the calls of `multiply_add`, but not the sums and copies around them. On one size each, tests/work.tests limits all the work of a long product, a product with one short operand, division, powers, roots, parsing, printing, splits, sums, shifts, AND, OR, XOR and NOT. Nothing checks the times in the table.
