@@ -7,7 +7,7 @@ pub module
 must only panic explicitly
 
 part amounts, bits, division, floats, powers, splitting, text
-part proofs/amounts
+part proofs/amounts, proofs/floats
 
 import u128
 import ./magnitude/bitwise { Pattern, Position }

@@ -16,15 +16,43 @@ const fraction_bits = 52
 // The largest floats are a significand times 2^2045 steps.
 const max_shift = 2045
 
+// A finite float's exact value times 2^1074, as IEEE 754 defines it, for use in claims.
+pub spec fn float_steps(x: F64) -> Int {
+  exponent = Int(x.bits()) / (1 << 52) % (1 << 11)
+  fraction = Int(x.bits()) % (1 << 52)
+  size = if exponent == 0 { fraction } else { ((1 << 52) + fraction) * (1 << (exponent - 1)) }
+  if x.bits() >= 1 << 63 { -size } else { size }
+}
+
+// This is the nearest integer to the true quotient, and in a tie it's the even one.
+pub spec fn is_half_even(quotient: Int, dividend: Int, divisor: Int) -> Bool {
+  is_tie = 2 * (dividend - quotient * divisor).abs() == divisor.abs()
+  is_nearest(quotient, dividend, divisor) and (not is_tie or quotient % 2 == 0)
+}
+
 // Returns the float's exact value times 2^scale, rounded to the nearest integer, and a tie to the
 // even one. The scale is from 0 to 10,000, and one of 1,074 loses nothing.
 pub fn BigInt.from_float(x: F64, scale: Int = 0) -> BigInt fails Error {
+  claim if not 0 <= scale <= 10_000 {
+    fails :invalid_scale
+  } else if not x.is_finite() {
+    fails :not_finite
+  } else {
+    succeeds and is_half_even(result.value(), float_steps(x) * (1 << scale), 1 << 1074)
+  }
+
+  claim if succeeds and scale == 1074 { result.value() == float_steps(x) }
+
   if not 0 <= scale <= max_scale { fail :invalid_scale }
   if not x.is_finite() { fail :not_finite }
 
   (significand, shift) = unpack(Int(x.bits() % sign_bit))
-  size = BigInt(significand).times_power_of_two(shift + scale - step_scale)
-  if x.bits() >= sign_bit { size.neg() } else { size }
+  signed = if x.bits() >= sign_bit { -significand } else { significand }
+  prove float_steps(x) == signed * (1 << shift)
+  rounded = BigInt(signed).times_power_of_two(shift + scale - step_scale)
+  proof common_shift_cancels(rounded.value(), signed, shift + scale, step_scale)
+  proof shift_of_sum(shift, scale)
+  rounded
 }
 
 // Returns the float that's nearest to this number divided by 2^scale, and in a tie the one whose
@@ -58,6 +86,8 @@ fn unpack(bits: Int) -> (Int, Int) {
 // Multiplies by 2^exponent, and rounds to the nearest integer, and a tie to the even one.
 fn BigInt.times_power_of_two(self, exponent: Int) -> BigInt fails Error {
   require -max_bits <= exponent <= max_bits
+  claim succeeds
+    and is_half_even(result.value(), @value() * (1 << max(exponent, 0)), 1 << max(-exponent, 0))
 
   if exponent >= 0 { @shl(exponent) } else { @div_rem_half_even(BigInt(1).shl(-exponent)).quotient }
 }
