@@ -30,6 +30,23 @@ pub spec fn is_half_even(quotient: Int, dividend: Int, divisor: Int) -> Bool {
   is_nearest(quotient, dividend, divisor) and (not is_tie or quotient % 2 == 0)
 }
 
+// Unless the two floats have the same value, x is closer to n / 2^scale, or is as close and has a
+// last bit of 0. The distances are multiplied by 2^(1074 + scale), to keep them whole.
+pub spec fn is_preferred(x: F64, other: F64, n: Int, scale: Int) -> Bool {
+  require scale >= 0
+
+  ours = (n * (1 << 1074) - float_steps(x) * (1 << scale)).abs()
+  theirs = (n * (1 << 1074) - float_steps(other) * (1 << scale)).abs()
+  float_steps(x) == float_steps(other) or ours < theirs or (ours == theirs and x.bits() % 2 == 0)
+}
+
+// The size of n / 2^scale is at least halfway from the largest float to 2^1024.
+pub spec fn is_beyond_floats(n: Int, scale: Int) -> Bool {
+  require scale >= 0
+
+  n.abs() >= ((1 << 1024) - (1 << 970)) * (1 << scale)
+}
+
 // Returns the float's exact value times 2^scale, rounded to the nearest integer, and a tie to the
 // even one. The scale is from 0 to 10,000, and one of 1,074 loses nothing.
 pub fn BigInt.from_float(x: F64, scale: Int = 0) -> BigInt fails Error {
@@ -59,18 +76,46 @@ pub fn BigInt.from_float(x: F64, scale: Int = 0) -> BigInt fails Error {
 // last bit is 0. A negative number that rounds to zero gives -0.0. Where IEEE 754 would round to an
 // infinity, this fails with :out_of_range.
 pub fn BigInt.to_float(self, scale: Int = 0) -> F64 fails Error {
+  claim if not 0 <= scale <= 10_000 {
+    fails :invalid_scale
+  } else if is_beyond_floats(@value(), scale) {
+    fails :out_of_range
+  } else {
+    succeeds and result.is_finite()
+  }
+
+  claim if succeeds {
+    every other: F64 {
+      if other.is_finite() { is_preferred(result, other, @value(), scale) }
+    }
+  }
+
+  // Even a zero has the number's sign.
+  claim if succeeds { (result.bits() >= 1 << 63) == (@value() < 0) }
+
   if not 0 <= scale <= max_scale { fail :invalid_scale }
   if @is_zero() { return 0.0 }
 
   // The shift leaves a significand of 53 bits, or fewer for a subnormal float.
   shift = max(@bit_length() + step_scale - scale - (fraction_bits + 1), 0)
+  proof shift_leaves_53_bits(@value().abs(), @bit_length(), scale, shift)
+  proof too_large_by_shift(@value().abs(), scale, shift)
   if shift > max_shift { fail :out_of_range }
-  significand = @abs().times_power_of_two(step_scale - scale - shift).to_int()
+
+  rounded = @times_power_of_two(step_scale - scale - shift)
+  proof common_shift_cancels(rounded.value(), @value(), step_scale, scale + shift)
+  proof rounding_keeps_53_bits(rounded.value(), @value() * (1 << 1074), 1 << (scale + shift), shift)
+  significand = rounded.to_int().abs()
 
   // A significand that was rounded up to 2^53 carries into the exponent.
   bits = u64((shift << fraction_bits) + significand)
   nearest = F64.from_bits(if @negative { sign_bit + bits } else { bits })
   if not nearest.is_finite() { fail :out_of_range }
+  proof steps_of_packed(nearest, rounded.value(), shift)
+  prove every other: F64 { is_preferred(nearest, other, @value(), scale) } by {
+    no_float_is_closer(other, @value() * (1 << 1074), scale, rounded.value(), shift)
+  }
+
   nearest
 }
 

@@ -99,6 +99,7 @@ pub fn every_call_ends(
   _ = a.to_int() catch _ {}
   _ = a.to_u64() catch _ {}
   _ = a.to_i128() catch _ {}
+  _ = a.to_float(n) catch _ {}
   _ = a.to_radix(n) catch _ {}
   _ = a.format_amount(n, style) catch _ {}
   _ = BigInt.from_float(float, n) catch _ {}
