@@ -1,5 +1,5 @@
-// Laws that are about several calls. Each is a function that makes the calls, and is proved to
-// return true. This file is only here for its proofs, and users can't import it.
+// Laws that are about several calls. Each is a function that makes the calls, and most are proved
+// to return true. This file is only here for its proofs, and users can't import it.
 import json
 import ./bigint { BigInt }
 import ./magnitude/bitwise
@@ -48,6 +48,39 @@ pub fn reads_back_from_json(n: BigInt) -> Bool {
   claim result
 
   json.try_decode<BigInt>(json.encode(n)) == n
+}
+
+pub fn comes_back_as_the_same_float(x: F64) -> Bool {
+  require x.is_finite()
+  claim succeeds and result
+
+  n = BigInt.from_float(x, 1074)
+  proof bigint.steps_are_in_order(F64.max_value(), x)
+  proof bigint.steps_are_in_order(x, -F64.max_value())
+  back = n.to_float(1074)
+  prove bigint.is_preferred(back, x, n.value(), 1074)
+  proof bigint.steps_are_in_order(back, x)
+  back == x
+}
+
+// Each point is (x, y). The true cross product is in square steps, which doesn't change its sign.
+pub fn orientation(a: (F64, F64), b: (F64, F64), c: (F64, F64)) -> Int {
+  require a.0.is_finite(), b.0.is_finite(), c.0.is_finite()
+  require a.1.is_finite(), b.1.is_finite(), c.1.is_finite()
+
+  spec cross = true_span(a.0, b.0) * true_span(a.1, c.1) - true_span(a.1, b.1) * true_span(a.0, c.0)
+  claim succeeds and result == cross.sign()
+
+  span(a.0, b.0).mul(span(a.1, c.1)).sub(span(a.1, b.1).mul(span(a.0, c.0))).sign()
+}
+
+spec fn true_span(from: F64, to: F64) -> Int { bigint.float_steps(to) - bigint.float_steps(from) }
+
+fn span(from: F64, to: F64) -> BigInt {
+  require from.is_finite(), to.is_finite()
+  claim succeeds and result.value() == true_span(from, to)
+
+  BigInt.from_float(to, 1074).sub(BigInt.from_float(from, 1074))
 }
 
 // The claims on bits all rest on `word`, and would share a slip in it. This ties it to arithmetic.

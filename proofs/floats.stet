@@ -105,3 +105,36 @@ proof fn no_quotient_is_closer(other: Int, quotient: Int, dividend: Int, divisor
   claim ours <= theirs
   claim if ours == theirs and other != quotient { quotient % 2 == 0 }
 }
+
+// The claims on floats all rest on `float_steps`, and would share a slip in it. This ties it to how
+// Stet compares floats.
+internal proof fn steps_are_in_order(x: F64, y: F64) {
+  require x.is_finite(), y.is_finite()
+  claim (x < y) == (float_steps(x) < float_steps(y))
+  claim (x == y) == (float_steps(x) == float_steps(y))
+
+  spec a = Int(x.bits() % sign_bit)
+  spec b = Int(y.bits() % sign_bit)
+  steps_of_unpacked(x)
+  steps_of_unpacked(y)
+  if a != b { steps_grow_with_bits(min(a, b), max(a, b)) }
+}
+
+spec fn unsigned_steps(bits: Int) -> Int {
+  require 0 <= bits < 1 << 63
+
+  (significand, shift) = unpack(bits)
+  significand * (1 << shift)
+}
+
+proof fn steps_of_unpacked(x: F64) {
+  spec size = unsigned_steps(Int(x.bits() % sign_bit))
+  claim float_steps(x) == if x.bits() >= sign_bit { -size } else { size }
+}
+
+proof fn steps_grow_with_bits(low: Int, high: Int) {
+  require 0 <= low < high < 1 << 63
+  claim 0 <= unsigned_steps(low) < unsigned_steps(high)
+
+  shift_of_sum(unpack(low).1, unpack(high).1 - unpack(low).1)
+}
