@@ -58,6 +58,8 @@ pub fn comes_back_as_the_same_float(x: F64) -> Bool {
   proof bigint.steps_are_in_order(F64.max_value(), x)
   proof bigint.steps_are_in_order(x, -F64.max_value())
   back = n.to_float(1074)
+
+  // x is at no distance from the number, so the nearest float has x's value.
   prove bigint.is_preferred(back, x, n.value(), 1074)
   proof bigint.steps_are_in_order(back, x)
   back == x

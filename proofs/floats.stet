@@ -8,16 +8,12 @@ proof fn common_shift_cancels(rounded: Int, n: Int, up: Int, down: Int) {
   claim is_half_even(rounded, n * (1 << up), 1 << down)
 
   spec common = min(up, down)
-  shift_of_sum(up - common, common)
-  shift_of_sum(down - common, common)
   common_factor_cancels(rounded, n * (1 << (up - common)), 1 << (down - common), 1 << common)
 }
 
 proof fn common_factor_cancels(rounded: Int, dividend: Int, divisor: Int, factor: Int) {
   require divisor > 0, factor > 0, is_half_even(rounded, dividend, divisor)
   claim is_half_even(rounded, dividend * factor, divisor * factor)
-
-  half_is_nearest(rounded, dividend * factor, divisor * factor)
 }
 
 // Unless it's subnormal, the true significand is from 2^52 up to 2^53.
@@ -31,10 +27,7 @@ proof fn shift_leaves_53_bits(size: Int, length: Int, scale: Int, shift: Int) {
   claim leaves_53_bits(size * (1 << 1074), 1 << (scale + shift), shift)
 
   shift_of_sum(length, 1074)
-  shift_of_sum(length - 1, 1074)
   shift_of_sum(53, scale + shift)
-  shift_of_sum(52, scale + shift)
-  shift_of_sum(length + 1074, 53 + scale + shift - length - 1074)
 }
 
 // The shift settles whether a number is too large, unless it's that of the largest floats.
@@ -49,8 +42,6 @@ proof fn too_large_by_shift(size: Int, scale: Int, shift: Int) {
     }
 
   shift_of_sum(scale, 2045)
-  if shift > 2045 { shift_of_sum(scale + 2045, shift - 2045) }
-  if shift < 2045 { shift_of_sum(scale + shift, 2045 - shift) }
 }
 
 proof fn rounding_keeps_53_bits(rounded: Int, dividend: Int, divisor: Int, shift: Int) {
@@ -87,10 +78,8 @@ proof fn no_float_is_closer(other: F64, dividend: Int, scale: Int, significand: 
   if parts.1 >= shift {
     shift_of_sum(parts.1 - shift, shift)
     spec multiple = signed * (1 << (parts.1 - shift))
-    prove float_steps(other) * (1 << scale) == multiple * (1 << (scale + shift))
     no_quotient_is_closer(multiple, significand, dividend, 1 << (scale + shift))
   } else {
-    shift_of_sum(shift - parts.1, parts.1)
     prove float_steps(other).abs() < (1 << 52) * (1 << shift)
     prove (float_steps(other) * (1 << scale)).abs() < (1 << 52) * (1 << (scale + shift))
     no_quotient_is_closer(dividend.sign() * (1 << 52), significand, dividend, 1 << (scale + shift))
@@ -115,6 +104,8 @@ internal proof fn steps_are_in_order(x: F64, y: F64) {
 
   spec a = Int(x.bits() % sign_bit)
   spec b = Int(y.bits() % sign_bit)
+
+  // Apart from their signs, both floats' steps go by their bits.
   steps_of_unpacked(x)
   steps_of_unpacked(y)
   if a != b { steps_grow_with_bits(min(a, b), max(a, b)) }
@@ -135,6 +126,4 @@ proof fn steps_of_unpacked(x: F64) {
 proof fn steps_grow_with_bits(low: Int, high: Int) {
   require 0 <= low < high < 1 << 63
   claim 0 <= unsigned_steps(low) < unsigned_steps(high)
-
-  shift_of_sum(unpack(low).1, unpack(high).1 - unpack(low).1)
 }
