@@ -13,6 +13,11 @@ fn is_too_large(call: fn() -> BigInt fails bigint.Error) -> Bool {
   false
 }
 
+fn has_no_float(n: BigInt, scale: Int) -> Bool {
+  _ = n.to_float(scale) catch e { return e == :out_of_range }
+  false
+}
+
 fn main() {
   one = BigInt(1)
   a = BigInt(3).pow(1_000_000)
@@ -45,6 +50,10 @@ fn main() {
   confirm("a power one bit over", is_too_large(() => BigInt(3).pow(1_000_000, limit: bits - 1)))
   confirm("a shift that fills its limit", a.shl(bits, limit: 2 * bits) == a.shl(bits))
   confirm("a shift one bit over", is_too_large(() => a.shl(bits + 1, limit: 2 * bits)))
+
+  largest = BigInt.from_float(F64.max_value(), 10_000)
+  confirm("the largest float and scale", largest.to_float(10_000) == F64.max_value())
+  confirm("a million digits as a float", has_no_float(product, 10_000))
 
   prime = one.shl(4423).sub(one)
   confirm("a modular power", b.pow_mod(prime, prime) == b.div_rem_euclidean(prime).remainder)
