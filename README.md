@@ -123,6 +123,8 @@ A number is a sign and a list of 64-bit limbs, and one below 2^128 isn't kept on
 
 An amount takes about as long to read or print as an integer with as many digits. A split makes a product and a division for each weight, and one sort. Among a million holders, that takes about 0.6 s, or 1.4 s with weights of 280 bits.
 
+A float comes in in about 0.1 µs. Going out takes about 0.5 µs with a scale of 2,148, and under 2 µs for the longest number that has a float. A longer one is refused at once.
+
 For a power of two, use `shl`, which takes linear time where `pow` multiplies. `has_bit` of a negative number scans the zeros at its low end on each call.
 
 Running out of memory stops the program, and a huge power in effect never ends. So if an exponent or a shift's count could be mistyped, or comes from a stranger, pass a `limit`. It's the most bits that the result may have, as `bit_length` counts them, and a longer result fails with `:too_large`.
@@ -146,6 +148,9 @@ For numbers of every size, as long as memory lasts:
 - A root is the true root rounded toward zero.
 - Shifts multiply or divide by a power of two, and every bit of an AND, OR, XOR or NOT is what two's complement gives. `has_bit(n)` is true just when `shr(n)` is odd.
 - A conversion to a machine integer gives the same number if it fits, and otherwise fails.
+- `from_float` returns the integer that's nearest to the float's exact value times 2^scale, and the even one in a tie.
+- No finite float is closer to the true value than the one that `to_float` returns, and in a tie its last bit is 0. It has a minus sign just if the number is negative, even when it's a zero. With a valid scale, the call fails just from the size above.
+- With a scale of 1,074, a finite float comes in exactly, and goes back out `==` to what it was. An orientation that's worked out as above has the true sign, for all finite coordinates (proved.stet).
 - `parse` accepts just a sign and digits as above, and returns the number that they spell. With a valid radix, it fails with `:no_digits` if nothing follows the optional sign, and otherwise gives the offset of the first bad byte. The reader that JSON calls accepts the same decimal text.
 - What's printed is the number's one plain spelling: a `-` just if it's negative, and then lower-case digits with no needless zeros. It reads back as the same number, and so does its JSON.
 - `parse_amount` accepts just the texts above, and returns exactly the amount that they spell. Otherwise it fails for the places, then for the text's form, with the offset above, and then as inexact.
@@ -158,6 +163,8 @@ For numbers of every size, as long as memory lasts:
 ## What's only tested or checked at run time
 - Tests cover the words of all sixteen errors, and a number's use as a key.
 - Which two marks each style uses is only tested, since the claims on amounts read them from the same table as the code.
+- The claims on floats take a float's exact value from `float_steps`, which spells out IEEE 754's layout. It's proved to order floats as `<` and `==` do. That it agrees with float arithmetic is only tested, by comparing both conversions with `frexp` and Stet's own `big`.
+- The time that `to_float` takes is only tested, on the longest number that has a float and on one that's far longer.
 - Reading JSON numbers without quotes, and refusing those with a fraction or an exponent, is only tested.
 - The only limit that's proved on a whole call's work is `mul`'s. It goes by the longer operand, and counts the calls of `multiply_add`, but not the sums and copies around them. On one size each, tests/work.tests limits all the work of a long product, a product with one short operand, division, powers, roots, parsing, printing, splits, sums, shifts, AND, OR, XOR and NOT. Nothing checks the times in the table.
 - The time and memory that a limit's refusal takes are only tested, on a few cases in tests/work.tests.
