@@ -143,21 +143,22 @@ For numbers of every size, as long as memory lasts:
 - `mul` never uses the schoolbook method on two operands of 24 limbs or more, even inside its recursion. If neither has more than 16 × 2^k limbs, it multiplies at most 256 × 3^k pairs of limbs, where the schoolbook method could need 256 × 4^k.
 - Two BigInts are `==` just when they're the same integer, and the ring laws hold (proved.stet).
 - Under each kind of division, quotient times divisor plus remainder is the dividend. The remainder is smaller in size than the divisor, and is 0 or has the sign in the table, where that gives one.
-- No integer is closer to the true quotient than a nearest one, and a tie goes the way that the call's name says.
-- Long division's estimate of each limb of the quotient is corrected at most twice from the top limbs, and at most once at full length, so no rare operand can stall it there.
+- `div_rem_half_even` and `div_rem_half_away` give the integer that's nearest to the true quotient, and a tie goes the way that the call's name says.
+- Long division guesses each limb of the quotient, and corrects that guess at most three times, whatever the operands. At most one of those corrections goes over the whole divisor.
 - A root is the true root rounded toward zero.
 - Shifts multiply or divide by a power of two, and every bit of an AND, OR, XOR or NOT is what two's complement gives. `has_bit(n)` is true just when `shr(n)` is odd.
 - A conversion to a machine integer gives the same number if it fits, and otherwise fails.
 - `from_float` returns the integer that's nearest to the float's exact value times 2^scale, and the even one in a tie.
-- No finite float is closer to the true value than the one that `to_float` returns, and in a tie its last bit is 0. It has a minus sign just if the number is negative, even when it's a zero. With a valid scale, the call fails just from the size above.
+- No finite float is closer to the true value than the one that `to_float` returns, and in a tie its last bit is 0. It has a minus sign just if the number is negative, even when it's a zero. With a valid scale, the call fails just when the true value's size is 2^1024 - 2^970 or more.
 - With a scale of 1,074, a finite float comes in exactly, and goes back out `==` to what it was. An orientation that's worked out as above has the true sign, for all finite coordinates (proved.stet).
-- `parse` accepts just a sign and digits as above, and returns the number that they spell. With a valid radix, it fails with `:no_digits` if nothing follows the optional sign, and otherwise gives the offset of the first bad byte. The reader that JSON calls accepts the same decimal text.
+- `parse` accepts just a sign and digits as above, and returns the number that they spell. With a valid radix, it fails with `:no_digits` if nothing follows the optional sign, and otherwise gives the offset of the first bad byte. `BigInt.read`, which JSON hands a number's text to, accepts just what `parse` does in decimal, and gives the same number.
 - What's printed is the number's one plain spelling: a `-` just if it's negative, and then lower-case digits with no needless zeros. It reads back as the same number, and so does its JSON.
-- `parse_amount` accepts just the texts above, and returns exactly the amount that they spell. Otherwise it fails for the places, then for the text's form, with the offset above, and then as inexact.
+- `parse_amount` accepts just the texts above, and returns exactly the amount that they spell. If more than one thing is wrong, `:invalid_places` comes first, then `:no_digits` or `:malformed`, and then `:inexact`. A malformed text's offset is the one described under Amounts.
 - A printed amount has exactly its places, no needless zeros, a `-` just if it's negative, and groups just when its style and length call for them. It reads back as the same number, with the same places and style.
-- A split's shares add up to the total, and each is less than one unit from its exact share. Those that are rounded away from zero are the ones that would have lost the most, and the earlier in a tie.
+- A split's shares add up to the total, and each is less than one unit from its exact share. The spare units go to the shares that lost the largest fractions, and to the earlier in a tie.
 - A call fails just in the cases that the table names, such as a zero divisor, and otherwise succeeds. `shl` and `pow` only fail with `:too_large` if the result is over the caller's limit, or no BigInt could hold it.
-- A limit never changes an answer, never lets a longer one through, and is never the reason for refusing one that fits. A refused shift is never made, and `pow` never sets out to compute a power of more than twice the limit's bits. The length of one that it does compute is checked on every call that has a limit.
+- A `limit` on `shl` or `pow` never changes an answer, never lets a longer one through, and is never the reason for refusing one that fits.
+- `shl` refuses before it shifts anything. `pow` may have to work out a power before it refuses, since it checks the result's length on every call that has a limit. But it never works out one of more than twice the limit's bits.
 - No call loops forever, overflows, indexes out of range or panics, unless it runs out of stack. That's proved for the calls that proved.stet lists, which are all of those above.
 
 ## What's only tested or checked at run time
@@ -165,7 +166,7 @@ For numbers of every size, as long as memory lasts:
 - Which two marks each style uses is only tested, since the claims on amounts read them from the same table as the code.
 - The claims on floats take a float's exact value from `float_steps`, which spells out IEEE 754's layout. It's proved to order floats as `<` and `==` do. That it agrees with float arithmetic is only tested, by comparing both conversions with `frexp` and Stet's own `big`.
 - The time that `to_float` takes is only tested, on the longest number that has a float and on one that's far longer.
-- Reading JSON numbers without quotes, and refusing those with a fraction or an exponent, is only tested.
+- Reading JSON numbers without quotes, and refusing those with a fraction or an exponent, is only tested. It's known to fail where a case of an untagged variant holds a BigInt directly, which is only read in quotes (REVIEWS.md).
 - The only limit that's proved on a whole call's work is `mul`'s. It goes by the longer operand, and counts the calls of `multiply_add`, but not the sums and copies around them. On one size each, tests/work.tests limits all the work of a long product, a product with one short operand, division, powers, roots, parsing, printing, splits, sums, shifts, AND, OR, XOR and NOT. Nothing checks the times in the table.
 - The time and memory that a limit's refusal takes are only tested, on a few cases in tests/work.tests.
 - Stack depth is checked at run time. Recursion is meant to grow only with the logarithm of a number's length, but that isn't proved.
