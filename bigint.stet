@@ -4,7 +4,8 @@
 
 pub module
 
-must only panic explicitly
+// A caller that has this line too can only be released if each recursion here has a proved depth.
+must not panic
 
 part amounts, bits, division, floats, powers, splitting, text
 part proofs/amounts, proofs/floats
