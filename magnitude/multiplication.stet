@@ -34,13 +34,17 @@ internal fn product(a: [u64], b: [u64]) -> List<u64> {
   out
 }
 
-// Writes a * b to `out`. All the levels of the recursion share one scratch space.
-// allow(deep-input): Each level halves the longer operand.
+// How many times a size can be halved, rounding up, before it's 1. This limits the recursion's
+// depth, and isn't a spec function because the check on depth can't read those.
+fn halvings(size: Size) -> Int { u64(max(size - 1, 0)).bit_width() }
+
+// Writes a * b to `out`. All the levels of the recursion share one scratch space. Each level is two
+// calls deep, and halves the longer operand.
 fn multiply(edit out: [u64], a: [u64], b: [u64], edit scratch: [u64]) {
   require b.size <= a.size, out.size == a.size + b.size, scratch.size >= 4 * a.size
   claim value(out) == value(a) * value(b)
   claim limbs.multiply_add.calls.size <= allowance(a.size)
-  decreases (a.size, 1)
+  decreases 2 * halvings(a.size) + 1
 
   proof covers_short_rows(a.size)
   if b.size < karatsuba_threshold {
@@ -79,7 +83,7 @@ fn by_halves(edit out: [u64], a: [u64], b: [u64], edit scratch: [u64]) {
   require out.size == a.size + b.size, scratch.size >= 4 * a.size
   claim value(out) == value(a) * value(b)
   claim limbs.multiply_add.calls.size <= allowance(a.size)
-  decreases (a.size, 0)
+  decreases 2 * halvings(a.size)
 
   // The high half is the longer one, and so is at least as long as b.
   half = a.size / 2
@@ -116,7 +120,7 @@ fn karatsuba(edit out: [u64], a: [u64], b: [u64], edit scratch: [u64]) {
   require out.size == a.size + b.size, scratch.size >= 4 * a.size
   claim value(out) == value(a) * value(b)
   claim limbs.multiply_add.calls.size <= allowance(a.size)
-  decreases (a.size, 0)
+  decreases 2 * halvings(a.size)
 
   half = (a.size + 1) / 2
   whole = 2 * half
