@@ -12,6 +12,10 @@ pub type Radix = Int where 2 <= it <= 36
 // A run of up to this many digits isn't cut any further.
 const longest_run = 300
 
+// Each cut halves a number's digits, and a List holds at most 2^48 of them. This limits the depth
+// of reading and writing, which use up a cut at each level.
+const max_cuts = 48
+
 // What a byte is worth as a digit. One that isn't a digit in any radix gets 36.
 pub spec fn worth(byte: u8) -> Int {
   match byte {
@@ -119,13 +123,14 @@ spec fn are_right(cuts: [Cut], radix: Int) -> Bool {
 // it halves each of those halves, and so on.
 fn plan_cuts(size: Size, radix: Radix) -> List<Cut> {
   proved require size <= 1 << 48  // No List is longer.
-  claim are_right(result, radix)
+  claim are_right(result, radix) and result.size <= max_cuts
 
   var cuts = List<Cut>(), low_size = size
   while low_size > longest_run { low_size = (low_size + 1) / 2 }
   while low_size < size {
     invariant are_right(cuts, radix) and (low_size > 0 or size == 0)
     invariant if cuts.last() is some(last) { low_size == 2 * last.low_size }
+    invariant cuts.size <= max_cuts and (size == 0 or low_size >= 1 << cuts.size)
     decreases size - low_size
 
     scale: Scale = if u64(radix).is_power_of_two() {
@@ -165,8 +170,8 @@ pub fn parse(digits: [u8], radix: Radix) -> Natural {
   parse_with(plan_cuts(digits.size, radix), digits, radix)
 }
 
-// allow(deep-input): Each level uses up a cut, and there are fewer than 64.
 fn parse_with(cuts: [Cut], digits: [u8], radix: Radix) -> Natural {
+  require cuts.size <= max_cuts
   proved require are_right(cuts, radix) and are_digits(digits, radix)
   claim result.value() == spelled(digits, radix)
   decreases cuts.size
@@ -278,8 +283,8 @@ fn Group.digits_for(self, n: Natural, radix: Radix) -> Int {
 }
 
 // Fills `out` with the number's digits, and with zeros in front of them.
-// allow(deep-input): Each level uses up a cut, and there are fewer than 64.
 fn write_with(cuts: [Cut], edit out: [u8], n: Natural, radix: Radix, group: Group) {
+  require cuts.size <= max_cuts
   proved require are_right(cuts, radix) and group.is_for(radix)
   proved require n.value() < radix.power(out.size)
   claim spelled(out, radix) == n.value() and are_lower_digits(out, radix)
