@@ -1,13 +1,22 @@
 #!/bin/sh
-# Releases and runs the programs in test/callers/, which say `must not panic`. Only a release holds
-# them to that line, and checks that their deepest calls fit on the stack.
+# Adds the package to a new project, and there releases and runs each program in test/callers/.
+# They say `must not panic`, and a release checks that differently for an added package than for
+# the project's own code, so releasing them here wouldn't do.
 set -eu
 
-mkdir -p tmp/callers
+package=$PWD
+project=$(mktemp -d)
+trap 'rm -rf "$project"' EXIT
+
+cp package.stet "$project"
+cd "$project"
+mkdir src
+stet add "$package" local/bigint
 
 releases_and_prints() {
-  stet release "test/callers/$1.stet" --no-tests -o "tmp/callers/$1"
-  printed=$("tmp/callers/$1")
+  sed 's|^import bigint|import local/bigint|' "$package/test/callers/$1.stet" > src/main.stet
+  stet release src/main.stet --no-tests
+  printed=$(out/main)
   echo "$1: $printed"
   [ "$printed" = "$2" ]
 }
