@@ -96,8 +96,8 @@ pub fn reads_a_bit_by_its_worth(n: BigInt, position: Int) -> Bool {
   n.has_bit(position) == is_odd
 }
 
-// Calls every operation, to prove that none of them can loop forever or panic. No recursion can be
-// proved to fit on the stack, so that's left to a check at run time.
+// Calls every operation, to prove that none of them can loop forever or panic. This claim can't
+// cover any recursion's depth, so that's left to `must not panic` in bigint.stet.
 pub fn every_call_ends(
   a: BigInt,
   b: BigInt,

@@ -134,7 +134,7 @@ fn add_units(edit shares: [BigInt], winners: [Int]) {
 }
 
 // Adds by halves, since a running total would copy one long number once for each that follows it.
-// allow(deep-input): Each level halves the list, so there are fewer than 64.
+// Each level halves the list, so there are fewer than 64.
 fn sum_of(numbers: [BigInt]) -> BigInt {
   claim result.value() == total_of(numbers)
   decreases numbers.size

@@ -2,7 +2,7 @@
 import ./limbs
 import ./natural { Natural }
 
-// allow(deep-input): Each level halves the exponent, so there are at most 64.
+// Each level halves the exponent, so there are at most 64.
 pub fn pow(base: Natural, exponent: Int) -> Natural {
   require exponent >= 0
   claim result.value() == base.value().power(exponent)

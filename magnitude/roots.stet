@@ -2,14 +2,32 @@
 import ./exponentiation
 import ./natural { Natural }
 
-// Returns the root, rounded down. It first finds the root of the number's top bits, which is close
-// enough that only a few of Newton's steps are needed at the full size.
-// allow(deep-input): Levels about halve the root's bits, apart from the last 70 or fewer.
-pub fn root(n: Natural, degree: Int) -> Natural {
+const max_levels = 128
+
+// The most that `bit_length / degree` can be, for a root that takes this many levels. Each level
+// about halves that, apart from the last 65 or fewer, which only take 1 from it.
+spec fn reach(levels: Int) -> Int {
+  if levels < 65 { levels } else { 64 + (1 << (levels - 65)) }
+}
+
+// Returns the root, rounded down.
+pub inline fn root(n: Natural, degree: Int) -> Natural {
   require degree >= 1
   claim result.value().power(degree) <= n.value() < (result.value() + 1).power(degree)
   claim terminates
-  decreases n.value()
+
+  proof natural.is_bounded(n, (reach(max_levels) + 1) * degree - 1)
+  from_top_bits(n, degree, max_levels)
+}
+
+// First finds the root of the number's top bits, which is close enough that only a few of Newton's
+// steps are needed at the full size. `levels_left` shows the depth to a release, and is proved
+// never to run out.
+fn from_top_bits(n: Natural, degree: Int, levels_left: Int) -> Natural {
+  require degree >= 1, 0 <= levels_left <= max_levels
+  proved require n.value() < 1 << ((reach(levels_left) + 1) * degree - 1)
+  claim result.value().power(degree) <= n.value() < (result.value() + 1).power(degree)
+  decreases levels_left
 
   if degree == 1 or n.is_zero() { return n }
   if degree == 2 and n.to_u64() is some(small) { return Natural.from_u64(small.isqrt()) }
@@ -27,7 +45,8 @@ pub fn root(n: Natural, degree: Int) -> Natural {
   // to there are found one at a time.
   new_bits = max(1, (bits / degree - u64(degree).bit_width()) / 2)
   top = n.shr(new_bits * degree)
-  top_root = root(top, degree)
+  proof uses_up_a_level(n.value(), top.value(), bits, new_bits, degree, levels_left)
+  top_root = from_top_bits(top, degree, levels_left - 1)
   proof scaled_root_is_above(n.value(), top.value(), top_root.value() + 1, new_bits, degree)
   descend(n, degree, top_root.add(one).shl(new_bits).sub(one))
 }
@@ -54,6 +73,22 @@ fn descend(n: Natural, degree: Int, take start: Natural) -> Natural {
     proof step_stays_above(n.value(), degree, guess.value(), quotient.value(), next.value() + 1)
     guess = next
   }
+}
+
+// If a number is within reach, and isn't too short to have top bits, they need one level fewer.
+proof fn uses_up_a_level(n: Int, top: Int, bits: Int, new_bits: Int, degree: Int, levels: Int) {
+  require 1 <= degree < bits, levels >= 0, new_bits >= max(1, (bits / degree - 64) / 2)
+  require 1 << (bits - 1) <= n < 1 << ((reach(levels) + 1) * degree - 1)
+  require top * (1 << (new_bits * degree)) <= n < 1 << bits
+  claim levels >= 1 and top < 1 << ((reach(levels - 1) + 1) * degree - 1)
+
+  prove bits < (reach(levels) + 1) * degree
+  prove 1 <= bits / degree <= reach(levels)
+  prove bits / degree - new_bits <= reach(levels - 1)
+
+  spec top_bits = (reach(levels - 1) + 1) * degree - 1
+  prove bits <= top_bits + new_bits * degree
+  shift_of_sum(top_bits, new_bits * degree)
 }
 
 proof fn power_of_one(n: Int) { claim Int(1).power(n) == 1 }
