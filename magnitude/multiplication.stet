@@ -35,8 +35,9 @@ internal fn product(a: [u64], b: [u64]) -> List<u64> {
 }
 
 // How many times a size can be halved, rounding up, before it's 1. This limits the recursion's
-// depth, and isn't a spec function because the check on depth can't read those.
-fn halvings(size: Size) -> Int { u64(max(size - 1, 0)).bit_width() }
+// depth, and isn't a spec function because the check on depth can't read those. No List needs
+// more than 48, and unless that's spelled out, a release asks for more stack than JavaScript has.
+fn halvings(size: Size) -> Int { min(u64(max(size - 1, 0)).bit_width(), 48) }
 
 // Writes a * b to `out`. All the levels of the recursion share one scratch space. Each level is two
 // calls deep, and halves the longer operand.

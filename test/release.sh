@@ -23,3 +23,7 @@ releases_and_prints() {
 
 releases_and_prints price "59.97"
 releases_and_prints every_call "every call returned"
+
+# The deepest calls have to fit in far less stack on these.
+stet release src/main.stet --no-tests --js js
+stet release src/main.stet --no-tests --target wasm32-wasip1
