@@ -31,7 +31,7 @@
 - A root's degree has to be at least 1.
 - A negative shift is an error, and not a shift the other way.
 - `parse` takes letters in either case, leading zeros and "-0". It refuses spaces, separators and prefixes such as 0x.
-- JSON's reader takes a number without quotes, at any length, if it's only an optional `-` and digits. `-0` is 0. One with a fraction or an exponent is refused, even if it's whole. A number is always written in quotes.
+- JSON's reader takes a number without quotes, at any length, if it's only an optional `-` and digits. `-0` is 0. One with a fraction or an exponent is refused, even if it's whole. A number is always written in quotes. A case of an untagged variant that holds a BigInt directly is only read in quotes, so README.md has to show a way round that.
 - A limit on `pow` or `shl` is the most bits that the result may have, as `bit_length` counts them. A longer result fails with `:too_large`, even for an exponent or a count of 0 or 1. No result is within a negative limit, not even 0.
 - A refusal takes no more time or memory than a result of about twice the limit's length would.
 - A negative exponent or count gives its own error, whatever the limit.

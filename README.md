@@ -57,6 +57,34 @@ Each failure is a case of `bigint.Error`. A BigInt can be the key of a Map or a 
 
 In JSON, a BigInt is always written as its decimal text, in quotes. It's read from that, or exactly from a bare integer of any length, so both `"12"` and `12` are 12. A fraction or an exponent is refused, even in `12.0` or `1e2`.
 
+There's one exception. If a case of a variant with `tag = :untagged` holds a BigInt directly, a bare `12` is refused, because Stet only picks that case for a string, and a package can't change that. Adding a case for an Int fails from 2^63 up. So leave out the `tag`, and give the variant a stand-in. It writes the same JSON, and reads bare integers exactly, at any length:
+
+```stet
+import json { Json }
+import local/bigint { BigInt }
+
+type Charge = one(BigInt) | many(List<BigInt>)
+Charge is Json
+
+Charge is StandIn {
+  rejection = "must be an integer or a list of integers"
+
+  fn stand_in(self) -> json.RawJson {
+    match self {
+      :one(n) => json.encode_raw(n)
+      :many(numbers) => json.encode_raw(numbers)
+    }
+  }
+
+  fn from_stand_in(take raw: json.RawJson) -> Charge? {
+    if json.try_decode<BigInt>(raw.text()) is some(n) { return :one(n) }
+    :many(try json.try_decode<List<BigInt>>(raw.text()))
+  }
+}
+```
+
+Other formats use a stand-in too, so the binary format saves such a Charge as the text of its JSON.
+
 ## Amounts
 An amount is an ordinary BigInt that counts the smallest unit, such as cents. This reads an invoice, adds a tax of 5%, and splits the total among three payers:
 
@@ -166,7 +194,7 @@ For numbers of every size, as long as memory lasts:
 - Which two marks each style uses is only tested, since the claims on amounts read them from the same table as the code.
 - The claims on floats take a float's exact value from `float_steps`, which spells out IEEE 754's layout. It's proved to order floats as `<` and `==` do. That it agrees with float arithmetic is only tested, by comparing both conversions with `frexp` and Stet's own `big`.
 - The time that `to_float` takes is only tested, on the longest number that has a float and on one that's far longer.
-- Reading JSON numbers without quotes, and refusing those with a fraction or an exponent, is only tested. It's known to fail where a case of an untagged variant holds a BigInt directly, which is only read in quotes (REVIEWS.md).
+- Reading JSON numbers without quotes, and refusing those with a fraction or an exponent, is only tested. So is the stand-in for an untagged variant (tests/charges.tests).
 - The only limit that's proved on a whole call's work is `mul`'s. It goes by the longer operand, and counts the calls of `multiply_add`, but not the sums and copies around them. On one size each, tests/work.tests limits all the work of a long product, a product with one short operand, division, powers, roots, parsing, printing, splits, sums, shifts, AND, OR, XOR and NOT. Nothing checks the times in the table.
 - The time and memory that a limit's refusal takes are only tested, on a few cases in tests/work.tests.
 - Stack depth is checked at run time. Recursion is meant to grow only with the logarithm of a number's length, but that isn't proved.

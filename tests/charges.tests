@@ -1,10 +1,26 @@
-// A charge is one number or a list of them, with no tag in JSON.
+// README.md's way to read a charge, which is one number or a list of them, with no tag in JSON.
 import json { Json }
 import ../bigint { BigInt }
 import ../samples
 
 type Charge = one(BigInt) | many(List<BigInt>)
-Charge is Json { tag = :untagged }
+Charge is Json
+
+Charge is StandIn {
+  rejection = "must be an integer or a list of integers"
+
+  fn stand_in(self) -> json.RawJson {
+    match self {
+      :one(n) => json.encode_raw(n)
+      :many(numbers) => json.encode_raw(numbers)
+    }
+  }
+
+  fn from_stand_in(take raw: json.RawJson) -> Charge? {
+    if json.try_decode<BigInt>(raw.text()) is some(n) { return :one(n) }
+    :many(try json.try_decode<List<BigInt>>(raw.text()))
+  }
+}
 
 test "a charge is read with or without quotes" {
   expect json.decode<Charge>(each("12", `"12"`)) == :one(BigInt(12))
@@ -48,4 +64,23 @@ test "each JSON reader takes a long bare charge exactly" (size: u8, seed: Int) {
   expect json.decode_strict<Bill>(text) == bill
   expect json.decode_saved<Bill>(text) == bill
   expect json.parse(text).root().decode<Bill>() == bill
+}
+
+type UntaggedCharge = one(BigInt) | many(List<BigInt>)
+UntaggedCharge is Json { tag = :untagged }
+
+// If a later Stet reads this, README.md's limit and its stand-in can go.
+test "with no stand-in, a bare integer is refused, as README.md warns" {
+  expect json.decode<UntaggedCharge>("12") fails json.Error {
+    reason: "must be a string or a list",
+    ..,
+  }
+}
+
+test "the stand-in writes what an untagged variant does, and reads it back" (n: BigInt) {
+  expect json.encode(Charge.one(n)) == json.encode(UntaggedCharge.one(n))
+  expect json.encode(Charge.many([n, n])) == json.encode(UntaggedCharge.many([n, n]))
+
+  bill = Bill { charges: [:one(n), :many([n, n]), :many([])] }
+  expect json.decode<Bill>(json.encode(bill)) == bill
 }
