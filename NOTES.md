@@ -16,7 +16,7 @@
 9. Long operands are multiplied by Karatsuba's method, and not in quadratic time.
 10. A number prints in just one way: in lower case, with no "+", no leading zeros and no "-0". So does an amount with given places and style, whose whole part is "0" if it's less than 1.
 11. A number holds memory in proportion to its own size, however long the operands that it came from.
-12. A number that's read from JSON is exactly the integer that was written there, and is never rounded.
+12. A number that's read from JSON, or from an old file that's upgraded in README.md's way, is exactly the integer that was written there, and is never rounded.
 13. A limit on `pow` or `shl` never changes an answer, never lets a longer one through, and is never the reason for refusing one that fits.
 14. An amount is read exactly or refused, and is never rounded. What's printed reads back as the same number, with the same places and style.
 15. A split never makes or loses a unit: the shares add up to the total, and each is less than one unit from its exact share.

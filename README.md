@@ -85,6 +85,41 @@ Charge is StandIn {
 
 Other formats use a stand-in too, so the binary format saves such a Charge as the text of its JSON.
 
+## Old files
+When you change a saved field from a machine integer to a BigInt, its record needs an upgrade if any of these is true:
+- Its type has been recorded by `stet accept`, in either format. The build then fails with `old-bytes`.
+- It was saved in the binary format, where a machine integer can't be read as a BigInt.
+- It's a Map's key. With Int keys, JSON has `[[12,5]]`, and with BigInt keys it has to be `{"12":5}`.
+- It's an item of a `List<u8>`, which JSON saves as base64.
+
+Other JSON is read as it is. To upgrade, keep the old declaration, give the new one a version and an `upgrade`, and run `stet accept`. Old files are then converted as they're read. JSON only has versions if the outermost type says `is_saved = true`, so add that if it's missing.
+
+```stet
+import bytes { Bytes }
+import json { Json }
+import local/bigint { BigInt }
+
+data Ledger { balance: BigInt, holdings: Map<BigInt, Int> }
+
+Ledger is Json, Bytes {
+  is_saved = true
+  version = 2
+
+  fn upgrade(take old: LedgerV1) -> Ledger {
+    holdings = Map.of_pairs(old.holdings.map((id, count) => (BigInt(id), count)))
+    Ledger { balance: BigInt(old.balance), holdings }
+  }
+}
+
+// This is Ledger as it was saved before.
+data LedgerV1 { balance: Int, holdings: Map<Int, Int> }
+LedgerV1 is Json, Bytes
+```
+
+Both formats save a BigInt as its decimal text. So **saving a number prints it, and takes quadratic time:** about 1.3 s for a million digits, and two minutes for ten million.
+
+`stet accept` also records this package's code for reading and printing. So after you update the package, a recorded type that already holds a BigInt may fail with `old-bytes`, saying that "`BigInt` may not read old data as it did". Neither format has changed, so that needs no upgrade. Run `stet accept` once, with all the `:same` words that the errors give.
+
 ## Amounts
 An amount is an ordinary BigInt that counts the smallest unit, such as cents. This reads an invoice, adds a tax of 5%, and splits the total among three payers:
 

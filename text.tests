@@ -1,3 +1,4 @@
+import bytes
 import json
 import random
 import ./samples
@@ -86,6 +87,11 @@ test "JSON holds a number as its text" {
   account = Account { balance: BigInt(-10).pow(41) }
   expect json.encode(account) == `{"balance":"-100000000000000000000000000000000000000000"}`
   expect json.decode<Account>(json.encode(account)) == account
+}
+
+test "the binary format holds a number as its text, and so does a Map's key in JSON" {
+  expect bytes.encode(BigInt(-12)) == [64 + 3, '-', '1', '2']
+  expect json.encode(Map.of_pairs([(BigInt(12), 5)])) == `{"12":5}`
 }
 
 test "a long number comes back from JSON" (size: u8, seed: Int) {

@@ -18,6 +18,7 @@ stet run src/main.stet
 stet add "$package" local/bigint
 sed 's|^import bigint|import local/bigint|' "$package/test/callers/new_ledger.stet" > src/main.stet
 stet accept
+stet needs src/main.stet --fix
 stet release src/main.stet --no-tests
 
 out/main > printed

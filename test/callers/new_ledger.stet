@@ -1,11 +1,24 @@
-// The ledger of old_ledger.stet, widened to BigInts. It prints what it reads from the old files.
+// The ledger of old_ledger.stet, widened in README.md's way. It prints what the old files hold.
 import bigint { BigInt }
 import bytes { Bytes }
 import io
 import json { Json }
 
 data Ledger { balance: BigInt, holdings: Map<BigInt, Int> }
-Ledger is Json, Bytes { is_saved = true }
+
+Ledger is Json, Bytes {
+  is_saved = true
+  version = 2
+
+  fn upgrade(take old: LedgerV1) -> Ledger {
+    holdings = Map.of_pairs(old.holdings.map((id, count) => (BigInt(id), count)))
+    Ledger { balance: BigInt(old.balance), holdings }
+  }
+}
+
+// This is Ledger as it was saved before.
+data LedgerV1 { balance: Int, holdings: Map<Int, Int> }
+LedgerV1 is Json, Bytes
 
 data Unreadable {}
 
