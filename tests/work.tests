@@ -60,6 +60,12 @@ test "powers are found by repeated squaring" {
   expect reduced == power.div_rem_euclidean(prime).remainder
 }
 
+test "a small negative base isn't made as long as the modulus" {
+  m = BigInt(10).pow(40_000).add(BigInt(7))
+  power = tasks.isolated(limits: at_most(1ms), () => BigInt(-3).pow_mod(BigInt(15), m))
+  expect power == m.sub(BigInt(14_348_907))
+}
+
 test "sums, shifts and bit operations take linear time" {
   a = samples.of_size(2000, 1).number().mul(BigInt(each(1, -1)))
   b = samples.of_size(2000, 2).number().mul(BigInt(each(1, -1)))
