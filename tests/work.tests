@@ -66,6 +66,19 @@ test "a small negative base isn't made as long as the modulus" {
   expect power == m.sub(BigInt(14_348_907))
 }
 
+// The short number's powers stay far below the modulus, so no long product is ever needed.
+test "a negative base that's near any multiple of the modulus takes linear time" (
+  size: u8,
+  seed: Int,
+  multiple: u8,
+  n: u8,
+) {
+  (short, m) = (samples.of_size(size % 4, seed).number(), samples.of_size(2000, ~seed).number())
+  base = m.mul(BigInt(multiple % 3)).add(short).abs().neg()
+  power = tasks.isolated(limits: at_most(2ms), () => base.pow_mod(BigInt(n % 40), m))
+  expect power == base.div_rem_half_even(m).remainder.pow(n % 40).div_rem_euclidean(m).remainder
+}
+
 test "sums, shifts and bit operations take linear time" {
   a = samples.of_size(2000, 1).number().mul(BigInt(each(1, -1)))
   b = samples.of_size(2000, 2).number().mul(BigInt(each(1, -1)))
