@@ -26,6 +26,7 @@
 ## Other rules
 - 0 to the power 0 is 1, and any modular power with a modulus of 1 or -1 is 0.
 - A modular power is never negative, even for a negative modulus.
+- A modular power of a negative base takes about as long as that of its absolute value, plus time in proportion to the modulus's length.
 - A modular power with a negative exponent is an error, even if the base has an inverse.
 - A modular power with both a zero modulus and a negative exponent fails with `:division_by_zero`.
 - A root's degree has to be at least 1.

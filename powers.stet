@@ -62,12 +62,23 @@ pub fn BigInt.pow_mod(self, exponent: BigInt, modulus: BigInt) -> BigInt fails E
       and (@value().power(exponent.value()) - result.value()) % size == 0
   }
 
-  reduced = @div_rem_euclidean(modulus)
-  base = reduced.remainder
+  reduced = @div_rem_truncated(modulus)
+  spec var times = reduced.quotient.value() * modulus.value().sign()
   if exponent.negative { fail :negative_exponent }
-  spec times = if modulus.negative { -reduced.quotient.value() } else { reduced.quotient.value() }
+
+  // Adding the modulus would make a short negative base long, and so slow to multiply. It's only
+  // added to one that's about as long already, which it may make short.
+  var base = reduced.remainder
+  if base.negative and base.bit_length() >= modulus.bit_length() - 1 {
+    base = base.add_signed(false, modulus.magnitude)
+    spec times -= 1
+  }
+
+  power = exponentiation.pow_mod(base.magnitude, exponent.magnitude, modulus.magnitude)
+  proof power_of_negative(base.magnitude.value(), exponent.value())
   proof same_remainder(@value(), base.value(), size, times, exponent.value())
-  with_sign(false, exponentiation.pow_mod(base.magnitude, exponent.magnitude, modulus.magnitude))
+  is_negated = base.negative and not exponent.is_even() and not power.is_zero()
+  with_sign(false, if is_negated { modulus.magnitude.sub(power) } else { power })
 }
 
 // Returns the root of this degree, rounded toward zero. So the cube root of -26 is -2.
@@ -152,12 +163,22 @@ spec fn gap(a: Int, b: Int, modulus: Int, times: Int, exponent: Int) -> Int {
   }
 }
 
+spec fn euclidean_remainder(n: Int, modulus: Int) -> Int {
+  require modulus > 0
+
+  rest = n.abs() % modulus
+  if n < 0 and rest > 0 { modulus - rest } else { rest }
+}
+
 proof fn same_remainder(a: Int, b: Int, modulus: Int, times: Int, exponent: Int) {
-  require modulus > 0, b >= 0, a == b + times * modulus
-  claim (a.power(exponent) - b.power(exponent) % modulus) % modulus == 0
-  claim 0 <= b.power(exponent) % modulus < modulus
+  require modulus > 0, a == b + times * modulus
+
+  spec rest = euclidean_remainder(b.power(exponent), modulus)
+  claim (a.power(exponent) - rest) % modulus == 0
+  claim 0 <= rest < modulus
 
   // The difference is a whole number of moduli.
-  prove a.power(exponent) - b.power(exponent) % modulus
-    == (gap(a, b, modulus, times, exponent) + b.power(exponent) / modulus) * modulus
+  spec whole = (b.power(exponent) - rest) / modulus
+  prove b.power(exponent) - rest == whole * modulus
+  prove a.power(exponent) - rest == (gap(a, b, modulus, times, exponent) + whole) * modulus
 }

@@ -91,6 +91,22 @@ test "Fermat's little theorem holds for the prime 2^521 - 1" {
 
 test "everything is 0 modulo 1" { expect BigInt(5).pow_mod(BigInt(0), BigInt(1)) == BigInt(0) }
 
+fn small_pow_mod(base: Int, exponent: Int, modulus: Int) -> Int {
+  BigInt(base).pow_mod(BigInt(exponent), BigInt(modulus)).to_int()
+}
+
+test small_pow_mod {
+  -3, 15, 7  => 1
+  -3, 15, -7 => 1
+  -4, 15, 7  => 6
+  -7, 3, 7   => 0
+  -3, 0, 7   => 1
+  -2, 3, 8   => 0
+  -3, 3, 100 => 73
+  -3, 4, 100 => 81
+  -3, 0, 1   => 0
+}
+
 fn small_root(n: Int, degree: Int) -> Int { BigInt(n).root(degree).to_int() }
 
 test small_root {

@@ -18,6 +18,11 @@ fn has_no_float(n: BigInt, scale: Int) -> Bool {
   false
 }
 
+fn is_quick_power(base: BigInt, exponent: Int, modulus: BigInt, expected: BigInt) -> Bool {
+  start = Clock.monotonic()
+  base.pow_mod(BigInt(exponent), modulus) == expected and Clock.monotonic() - start < 1s
+}
+
 fn main() {
   one = BigInt(1)
   a = BigInt(3).pow(1_000_000)
@@ -57,4 +62,12 @@ fn main() {
 
   prime = one.shl(4423).sub(one)
   confirm("a modular power", b.pow_mod(prime, prime) == b.div_rem_euclidean(prime).remainder)
+
+  m = BigInt(10).pow(1_000_000).add(BigInt(7))
+  for modulus in [m, m.neg()] {
+    odd = BigInt(14_348_907)
+    confirm("an odd power of -3", is_quick_power(BigInt(-3), 15, modulus, m.sub(odd)))
+    confirm("an even power of -3", is_quick_power(BigInt(-3), 14, modulus, BigInt(4_782_969)))
+    confirm("a power of 3 - m", is_quick_power(BigInt(3).sub(m), 15, modulus, odd))
+  }
 }

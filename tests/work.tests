@@ -79,6 +79,12 @@ test "a negative base that's near any multiple of the modulus takes linear time"
   expect power == base.div_rem_half_even(m).remainder.pow(n % 40).div_rem_euclidean(m).remainder
 }
 
+test "so does one that's just above the negated modulus, and has one bit fewer" {
+  m = BigInt(1).shl(128_000)
+  power = tasks.isolated(limits: at_most(1ms), () => BigInt(3).sub(m).pow_mod(BigInt(15), m))
+  expect power == BigInt(14_348_907)
+}
+
 test "sums, shifts and bit operations take linear time" {
   a = samples.of_size(2000, 1).number().mul(BigInt(each(1, -1)))
   b = samples.of_size(2000, 2).number().mul(BigInt(each(1, -1)))
