@@ -1,8 +1,7 @@
 # Notes
 
 ## Open questions about the spec
-- What should a number that's too large for any float give? The ticket on floats only asks for the nearest one. SPEC.md says that a conversion that doesn't fit is an error, so `to_float` fails with `:out_of_range` just where IEEE 754 would round to an infinity. That's from 2^1024 - 2^970 in size, after scaling. A number between that and the largest float rounds to the largest float.
-- What should a NaN or an infinity give? The ticket doesn't say. Neither has an exact value, so `from_float` fails with `:not_finite`.
+There are none.
 
 ## Rules that must always hold
 1. A sum, a difference, a product or a power is exact at every size, so the ring laws hold, and Karatsuba's method gives the schoolbook answer.
@@ -22,6 +21,8 @@
 15. A split never makes or loses a unit: the shares add up to the total, and each is less than one unit from its exact share.
 16. With a scale of 1,074, a finite float comes in exactly, and goes back out equal to the float that it was. So an orientation that's worked out from such coordinates has the true sign.
 17. A conversion from or to a float rounds just once: no integer on the way in, and no float on the way out, is closer to the true value than the one that's returned.
+18. No call can crash its caller, even by running out of stack, as long as memory lasts. A module that says `must not panic` can be released, whichever calls it makes.
+19. What's written in JSON or the binary format doesn't change.
 
 ## Other rules
 - 0 to the power 0 is 1, and any modular power with a modulus of 1 or -1 is 0.
@@ -33,6 +34,7 @@
 - A negative shift is an error, and not a shift the other way.
 - `parse` takes letters in either case, leading zeros and "-0". It refuses spaces, separators and prefixes such as 0x.
 - JSON's reader takes a number without quotes, at any length, if it's only an optional `-` and digits. `-0` is 0. One with a fraction or an exponent is refused, even if it's whole. A number is always written in quotes. A case of an untagged variant that holds a BigInt directly is only read in quotes, so README.md has to show a way round that.
+- Shifts and powers have no default limit, and text and JSON have no limit on their length.
 - A limit on `pow` or `shl` is the most bits that the result may have, as `bit_length` counts them. A longer result fails with `:too_large`, even for an exponent or a count of 0 or 1. No result is within a negative limit, not even 0.
 - A refusal takes no more time or memory than a result of about twice the limit's length would.
 - A negative exponent or count gives its own error, whatever the limit.
@@ -43,6 +45,8 @@
 - A malformed amount's offset counts bytes from the start of the text, with its sign.
 - A negative weight is reported ahead of a zero sum of weights, and even for a total of 0.
 - A payout to a million holders takes seconds at most.
+- `to_float` fails with `:out_of_range` just where IEEE 754 would round to an infinity. That's from 2^1024 - 2^970 in size, after scaling. A number between that and the largest float rounds to the largest float.
+- `from_float` fails with `:not_finite` for a NaN or an infinity.
 - A scale out of range is reported ahead of a float that isn't finite, or a number that's too large for one.
 - -0.0 comes in as 0, so it goes back out as 0.0, which is `==` to it.
 - The time that `to_float` takes grows no faster than the number's length.

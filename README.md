@@ -53,7 +53,7 @@ demo/main.stet totals a ledger and makes an exact orientation test.
 | `format_amount(places, style = :plain)` | Prints such a count with exactly that many places | `:invalid_places` |
 | `split(weights)` | Returns a share for each weight, and they add up to the number | `:negative_weight`, `:division_by_zero` |
 
-Each failure is a case of `bigint.Error`. A BigInt can be the key of a Map or a Set. In your own claims, `n.value()` is the integer that it stands for.
+Each failure is a case of `bigint.Error`. A BigInt can be the key of a Map or a Set. In your own claims, `n.value()` is the integer that it stands for. A module that says `must not panic` can make any of these calls, and still be released.
 
 In JSON, a BigInt is always written as its decimal text, in quotes. It's read from that, or exactly from a bare integer of any length, so both `"12"` and `12` are 12. A fraction or an exponent is refused, even in `12.0` or `1e2`.
 
@@ -188,6 +188,8 @@ An amount takes about as long to read or print as an integer with as many digits
 
 A float comes in in about 0.1 µs. Going out takes about 0.5 µs with a scale of 2,148, and under 2 µs for the longest number that has a float. A longer one is refused at once.
 
+A modular power of a negative base takes about as long as that of its absolute value, plus time in proportion to the modulus's length.
+
 For a power of two, use `shl`, which takes linear time where `pow` multiplies. `has_bit` of a negative number scans the zeros at its low end on each call.
 
 Running out of memory stops the program, and a huge power in effect never ends. So if an exponent or a shift's count could be mistyped, or comes from a stranger, pass a `limit`. It's the most bits that the result may have, as `bit_length` counts them, and a longer result fails with `:too_large`.
@@ -222,7 +224,8 @@ For numbers of every size, as long as memory lasts:
 - A call fails just in the cases that the table names, such as a zero divisor, and otherwise succeeds. `shl` and `pow` only fail with `:too_large` if the result is over the caller's limit, or no BigInt could hold it.
 - A `limit` on `shl` or `pow` never changes an answer, never lets a longer one through, and is never the reason for refusing one that fits.
 - `shl` refuses before it shifts anything. `pow` may have to work out a power before it refuses, since it checks the result's length on every call that has a limit. But it never works out one of more than twice the limit's bits.
-- No call loops forever, overflows, indexes out of range or panics, unless it runs out of stack. That's proved for the calls that proved.stet lists, which are all of those above.
+- No call overflows, indexes out of range or panics, and each recursion has a fixed limit on its depth, however long the numbers are. If your module says `must not panic`, its release checks that the deepest calls fit on the stack.
+- No call loops forever. That's proved for the calls that proved.stet lists, which are all of those above.
 
 ## What's only tested or checked at run time
 - Tests cover the words of all sixteen errors, and a number's use as a key.
@@ -232,7 +235,9 @@ For numbers of every size, as long as memory lasts:
 - Reading JSON numbers without quotes, and refusing those with a fraction or an exponent, is only tested. So is the stand-in for an untagged variant (tests/charges.tests).
 - The only limit that's proved on a whole call's work is `mul`'s. It goes by the longer operand, and counts the calls of `multiply_add`, but not the sums and copies around them. On one size each, tests/work.tests limits all the work of a long product, a product with one short operand, division, powers, roots, parsing, printing, splits, sums, shifts, AND, OR, XOR and NOT. Nothing checks the times in the table.
 - The time and memory that a limit's refusal takes are only tested, on a few cases in tests/work.tests.
-- Stack depth is checked at run time. Recursion is meant to grow only with the logarithm of a number's length, but that isn't proved.
+- test/release.sh adds the package to a project that says `must not panic` and makes every call. It releases that natively, for JavaScript and for WebAssembly, and runs the native build.
+- The upgrade under Old files is only tested. test/upgrade.sh takes a project through it, and test/callers/new_ledger.tests tries it on generated ledgers.
+- The time of a modular power with a negative base is only tested, in tests/work.tests and with a million-digit modulus in test/large.stet.
 - No limit on memory is proved. tests/memory.tests checks that each operation's result holds memory in proportion to its own size, and not to its operands'.
 - Tests also compare the operations with machine integers, with a plain schoolbook product and with Stet's own `big`. test/large.stet runs them on a million digits, and a shift on a billion bits.
 - Reading amounts and splitting are also compared with slow, plain models. test/ledger.stet runs amounts and the rounded divisions on a million digits, and splits among a million holders.
