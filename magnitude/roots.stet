@@ -82,8 +82,7 @@ proof fn uses_up_a_level(n: Int, top: Int, bits: Int, new_bits: Int, degree: Int
   require top * (1 << (new_bits * degree)) <= n < 1 << bits
   claim levels >= 1 and top < 1 << ((reach(levels - 1) + 1) * degree - 1)
 
-  prove bits < (reach(levels) + 1) * degree
-  prove 1 <= bits / degree <= reach(levels)
+  // What's left of the root's bits is within the next level's reach.
   prove bits / degree - new_bits <= reach(levels - 1)
 
   spec top_bits = (reach(levels - 1) + 1) * degree - 1
