@@ -18,6 +18,7 @@ test "a right shift rounds toward negative infinity, however far it goes" {
 
 test "a shift that has no answer fails" {
   expect BigInt(1).shl(-1) fails :negative_shift
+  expect BigInt(0).shl(-1) fails :negative_shift
   expect BigInt(1).shr(Int.min_value()) fails :negative_shift
   expect BigInt(1).shl(Int.max_value()) fails :too_large
   expect BigInt(0).shl(Int.max_value()) == BigInt(0)

@@ -88,6 +88,18 @@ test "a tie is rounded beyond 128 bits" {
   expect dividend.div_rem_ceiling(two) == above
 }
 
+test "a negative quotient is moved by one beyond 128 bits" {
+  (one, two) = (BigInt(1), BigInt(2))
+  dividend = one.shl(129).add(BigInt(3)).neg()
+  below = Division { quotient: one.shl(128).add(two).neg(), remainder: one }
+  expect dividend.div_rem_floored(two) == below
+  expect dividend.div_rem_half_even(two) == below
+  expect dividend.div_rem_ceiling(two)
+    == Division { quotient: one.shl(128).add(one).neg(), remainder: one.neg() }
+  expect dividend.div_rem_euclidean(two.neg())
+    == Division { quotient: one.shl(128).add(two), remainder: one }
+}
+
 // A random dividend is almost never near a tie, so this builds those at one and on each side of it.
 test "rounded division agrees with the reference" (q: Sample, h: Sample, other: Sample) {
   half = h.reference()

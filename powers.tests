@@ -22,6 +22,11 @@ test "a power that has no answer fails" {
   expect BigInt(2).pow_mod(BigInt(3), BigInt(0)) fails :division_by_zero
 }
 
+test "a zero modulus is reported ahead of a negative exponent, which even a modulus of 1 refuses" {
+  expect BigInt(2).pow_mod(BigInt(-1), BigInt(0)) fails :division_by_zero
+  expect BigInt(2).pow_mod(BigInt(-1), BigInt(1)) fails :negative_exponent
+}
+
 test "a power is refused from just past 2^54 bits" {
   expect BigInt(each(2, -3)).pow((1 << 54) + 1) fails :too_large
   expect BigInt(1).shl(64).pow((1 << 48) + 1) fails :too_large
@@ -105,6 +110,14 @@ test small_pow_mod {
   -3, 3, 100 => 73
   -3, 4, 100 => 81
   -3, 0, 1   => 0
+  5, 0, -1   => 0
+  0, 0, -7   => 1
+}
+
+test "a negative base's sign goes by the parity of an exponent beyond 128 bits" {
+  even = BigInt(1).shl(128)
+  expect BigInt(-3).pow_mod(even.add(BigInt(1)), BigInt(100)) == BigInt(37)
+  expect BigInt(-3).pow_mod(even, BigInt(100)) == BigInt(21)
 }
 
 fn small_root(n: Int, degree: Int) -> Int { BigInt(n).root(degree).to_int() }
@@ -126,6 +139,7 @@ test "a root that has no answer fails" {
   expect BigInt(-1).sqrt() fails :even_root_of_negative
   expect BigInt(-16).root(4) fails :even_root_of_negative
   expect BigInt(8).root(each(0, -3, Int.min_value())) fails :invalid_degree
+  expect BigInt(-8).root(each(0, -2)) fails :invalid_degree
 }
 
 test "square roots agree with the reference" (sample: Sample) {

@@ -21,6 +21,7 @@ test "text that isn't a number is refused, with the place of the first bad byte"
   expect BigInt.parse(each("--1", "+-1", "1 ", "1_000", "1.0", "0x1f")) fails :invalid_digit(1)
   expect BigInt.parse("-102", 2) fails :invalid_digit(3)
   expect BigInt.parse("0", each(-2, 0, 1, 37)) fails :invalid_radix
+  expect BigInt.parse("", 37) fails :invalid_radix
 }
 
 // The claims and the code each have their own idea of a digit, and this is a third.
@@ -92,6 +93,14 @@ test "JSON holds a number as its text" {
 test "the binary format holds a number as its text, and so does a Map's key in JSON" {
   expect bytes.encode(BigInt(-12)) == [64 + 3, '-', '1', '2']
   expect json.encode(Map.of_pairs([(BigInt(12), 5)])) == `{"12":5}`
+}
+
+test "a Map's key is read in any spelling, but only once" {
+  expect json.encode(json.decode<Map<BigInt, Int>>(`{"+012":5}`)) == `{"12":5}`
+  expect json.decode<Map<BigInt, Int>>(`{"12":5,"+012":6}`) fails json.Error {
+    reason: "appears twice",
+    ..,
+  }
 }
 
 test "a long number comes back from JSON" (size: u8, seed: Int) {

@@ -14,3 +14,10 @@ test "an invoice is read, taxed, split and printed" {
   expect shares.map(share => share.format_amount(2, :comma_grouped))
     == ["555.52", "370.35", "370.35"]
 }
+
+test "a refund is read, split and printed in the point-grouped style" {
+  refund = BigInt.parse_amount("-1.000,00", 2, :point_grouped)
+  shares = refund.split([BigInt(1), BigInt(0), BigInt(1), BigInt(1)])
+  expect shares.map(share => share.format_amount(2, :point_grouped))
+    == ["-333,34", "0,00", "-333,33", "-333,33"]
+}
