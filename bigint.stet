@@ -153,6 +153,12 @@ pub fn BigInt.is_zero(self) -> Bool {
   @magnitude.is_zero()
 }
 
+fn BigInt.is_even(self) -> Bool {
+  claim result == (@value() % 2 == 0)
+
+  @magnitude.is_even()
+}
+
 // Returns -1, 0 or 1.
 pub fn BigInt.sign(self) -> Int {
   claim result == if @value() < 0 { -1 } else if @value() == 0 { 0 } else { 1 }

@@ -18,14 +18,23 @@ pub spec fn is_nearest(quotient: Int, dividend: Int, divisor: Int) -> Bool {
     and every other: BigInt { distance <= (dividend - other.value() * divisor).abs() }
 }
 
+// A quotient that leaves this remainder is just a half from the true one, and so ties with another.
+spec fn leaves_a_tie(remainder: Int, divisor: Int) -> Bool { 2 * remainder.abs() == divisor.abs() }
+
 // The true quotient is halfway between this one and the next.
 pub spec fn Division.is_tie(self, divisor: Int) -> Bool {
-  2 * @remainder.value().abs() == divisor.abs()
+  leaves_a_tie(@remainder.value(), divisor)
+}
+
+// This is the nearest integer to the true quotient, and in a tie it's the even one.
+pub spec fn is_half_even(quotient: Int, dividend: Int, divisor: Int) -> Bool {
+  is_nearest(quotient, dividend, divisor)
+    and (not leaves_a_tie(dividend - quotient * divisor, divisor) or quotient % 2 == 0)
 }
 
 // Rounds the quotient toward zero, as Stet's `/` and `%` do. The remainder is 0 or has the sign of
 // the dividend.
-pub fn BigInt.div_rem_truncated(self, divisor: BigInt) -> Division fails Error {
+pub inline fn BigInt.div_rem_truncated(self, divisor: BigInt) -> Division fails Error {
   claim if divisor.value() == 0 { fails :division_by_zero } else { succeeds }
   claim if succeeds { result.divides(@value(), divisor.value()) }
   claim if succeeds {
@@ -51,10 +60,7 @@ pub fn BigInt.div_rem_floored(self, divisor: BigInt) -> Division fails Error {
 
   truncated = @div_rem_truncated(divisor)
   if truncated.remainder.sign() != -divisor.sign() { return truncated }
-  Division {
-    quotient: truncated.quotient.sub(BigInt(1)),
-    remainder: truncated.remainder.add(divisor),
-  }
+  truncated.step(:down, divisor)
 }
 
 // Rounds the quotient so that the remainder is never negative.
@@ -66,10 +72,7 @@ pub fn BigInt.div_rem_euclidean(self, divisor: BigInt) -> Division fails Error {
 
   truncated = @div_rem_truncated(divisor)
   if not truncated.remainder.negative { return truncated }
-  Division {
-    quotient: truncated.quotient.sub(BigInt(divisor.sign())),
-    remainder: truncated.remainder.add_signed(false, divisor.magnitude),
-  }
+  truncated.step(if divisor.negative { :up } else { :down }, divisor)
 }
 
 // Rounds the quotient toward positive infinity. The remainder is 0 or has the opposite sign to the
@@ -82,7 +85,7 @@ pub fn BigInt.div_rem_ceiling(self, divisor: BigInt) -> Division fails Error {
   }
 
   below = @div_rem_floored(divisor)
-  if below.remainder.is_zero() { below } else { below.step_up(divisor) }
+  if below.remainder.is_zero() { below } else { below.step(:up, divisor) }
 }
 
 // Rounds the quotient to the nearest integer, and a tie to the even one.
@@ -133,7 +136,7 @@ fn BigInt.div_rem_nearest(self, divisor: BigInt, ties: Ties) -> Division fails E
   }
 
   below = @div_rem_floored(divisor)
-  above = below.step_up(divisor)
+  above = below.step(:up, divisor)
   if below.remainder.magnitude.is_less(above.remainder.magnitude) { return below }
   if above.remainder.magnitude.is_less(below.remainder.magnitude) { return above }
 
@@ -145,15 +148,15 @@ fn BigInt.div_rem_nearest(self, divisor: BigInt, ties: Ties) -> Division fails E
   if is_below_chosen { below } else { above }
 }
 
-fn BigInt.is_even(self) -> Bool fails Error {
-  claim succeeds and result == (@value() % 2 == 0)
+type Direction = down | up
 
-  @div_rem_truncated(BigInt(2)).remainder.is_zero()
-}
-
-// The same division, with a quotient that's greater by 1.
-fn Division.step_up(self, divisor: BigInt) -> Division {
-  Division { quotient: @quotient.add(BigInt(1)), remainder: @remainder.sub(divisor) }
+// The same division, with its quotient moved by 1, and a remainder that makes up for that.
+inline fn Division.step(self, direction: Direction, divisor: BigInt) -> Division {
+  is_down = direction == :down
+  Division {
+    quotient: @quotient.add_signed(is_down, Natural.from_u64(1)),
+    remainder: @remainder.add_signed(divisor.negative == is_down, divisor.magnitude),
+  }
 }
 
 proof fn half_is_nearest(quotient: Int, dividend: Int, divisor: Int) {

@@ -24,12 +24,6 @@ pub spec fn float_steps(x: F64) -> Int {
   if x.bits() >= 1 << 63 { -size } else { size }
 }
 
-// This is the nearest integer to the true quotient, and in a tie it's the even one.
-pub spec fn is_half_even(quotient: Int, dividend: Int, divisor: Int) -> Bool {
-  is_tie = 2 * (dividend - quotient * divisor).abs() == divisor.abs()
-  is_nearest(quotient, dividend, divisor) and (not is_tie or quotient % 2 == 0)
-}
-
 // Unless the two floats have the same value, x is closer to n / 2^scale, or is as close and has a
 // last bit of 0. The distances are multiplied by 2^(1074 + scale), to keep them whole.
 pub spec fn is_preferred(x: F64, other: F64, n: Int, scale: Int) -> Bool {

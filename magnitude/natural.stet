@@ -103,6 +103,15 @@ pub inline fn Natural.is_zero(self) -> Bool {
   @to_u64() == 0
 }
 
+// Each limb above the lowest stands for a multiple of 2^64, so the lowest decides.
+pub fn Natural.is_even(self) -> Bool {
+  claim result == (@value() % 2 == 0)
+
+  lowest = @limbs().first() else return true
+  proof limbs.lowest_limb(@limbs(), 0)
+  lowest % 2 == 0
+}
+
 pub inline fn Natural.is_less(self, other: Natural) -> Bool {
   claim result == (@value() < other.value())
 
