@@ -62,23 +62,29 @@ pub fn BigInt.pow_mod(self, exponent: BigInt, modulus: BigInt) -> BigInt fails E
       and (@value().power(exponent.value()) - result.value()) % size == 0
   }
 
-  reduced = @div_rem_truncated(modulus)
-  spec var times = reduced.quotient.value() * modulus.value().sign()
+  if modulus.is_zero() { fail :division_by_zero }
   if exponent.negative { fail :negative_exponent }
 
-  // Adding the modulus would make a short negative base long, and so slow to multiply. It's only
-  // added to one that's about as long already, which it may make short.
-  var base = reduced.remainder
-  if base.negative and base.bit_length() >= modulus.bit_length() - 1 {
-    base = base.add_signed(false, modulus.magnitude)
-    spec times -= 1
-  }
-
-  power = exponentiation.pow_mod(base.magnitude, exponent.magnitude, modulus.magnitude)
+  base = @short_residue(modulus.magnitude)
+  magnitude = exponentiation.pow_mod(base.magnitude, exponent.magnitude, modulus.magnitude)
+  power = with_sign(base.negative and not exponent.is_even(), magnitude)
   proof power_of_negative(base.magnitude.value(), exponent.value())
-  proof same_remainder(@value(), base.value(), size, times, exponent.value())
-  is_negated = base.negative and not exponent.is_even() and not power.is_zero()
-  with_sign(false, if is_negated { modulus.magnitude.sub(power) } else { power })
+  proof powers_share_a_remainder(@value(), base.value(), size, exponent.value())
+  if power.negative { power.add_signed(false, modulus.magnitude) } else { power }
+}
+
+// Takes a multiple of the modulus from this number, to leave one that's quick to multiply. That may
+// be negative, since adding the modulus would make a short negative number as long as the modulus.
+fn BigInt.short_residue(self, modulus: Natural) -> BigInt {
+  proved require modulus.value() > 0
+  claim (@value() - result.value()) % modulus.value() == 0
+
+  remainder = with_sign(@negative, @magnitude.div_rem(modulus).1)
+
+  // Adding the modulus only shrinks a negative remainder that's over half of its size. Such a one
+  // may have one bit fewer than the modulus, as 3 - 2^100 does modulo 2^100.
+  may_shrink = remainder.negative and remainder.bit_length() >= modulus.bit_length() - 1
+  if may_shrink { remainder.add_signed(false, modulus) } else { remainder }
 }
 
 // Returns the root of this degree, rounded toward zero. So the cube root of -26 is -2.
@@ -170,14 +176,16 @@ spec fn euclidean_remainder(n: Int, modulus: Int) -> Int {
   if n < 0 and rest > 0 { modulus - rest } else { rest }
 }
 
-proof fn same_remainder(a: Int, b: Int, modulus: Int, times: Int, exponent: Int) {
-  require modulus > 0, a == b + times * modulus
+proof fn powers_share_a_remainder(a: Int, b: Int, modulus: Int, exponent: Int) {
+  require modulus > 0, (a - b) % modulus == 0
 
   spec rest = euclidean_remainder(b.power(exponent), modulus)
   claim (a.power(exponent) - rest) % modulus == 0
   claim 0 <= rest < modulus
 
   // The difference is a whole number of moduli.
+  spec times = (a - b) / modulus
+  prove a == b + times * modulus
   spec whole = (b.power(exponent) - rest) / modulus
   prove b.power(exponent) - rest == whole * modulus
   prove a.power(exponent) - rest == (gap(a, b, modulus, times, exponent) + whole) * modulus
