@@ -240,4 +240,4 @@ For numbers of every size, as long as memory lasts:
 - The time of a modular power with a negative base is only tested, in tests/work.tests and with a million-digit modulus in test/large.stet.
 - No limit on memory is proved. tests/memory.tests checks that each operation's result holds memory in proportion to its own size, and not to its operands'.
 - Tests also compare the operations with machine integers, with a plain schoolbook product and with Stet's own `big`. test/large.stet runs them on a million digits, and a shift on a billion bits.
-- Reading amounts and splitting are also compared with slow, plain models. test/ledger.stet runs amounts and the rounded divisions on a million digits, and splits among a million holders.
+- Reading amounts and splitting are also compared with slow, plain models. test/large.stet runs amounts and the rounded divisions on a million digits, and splits among a million holders.
