@@ -1,20 +1,14 @@
 #!/bin/sh
-# Adds the package to a new project, and there releases and runs each program in test/callers/.
-# They say `must not panic`, and a release checks that differently for an added package than for
-# the project's own code, so releasing them here wouldn't do.
+# Adds the package to a new project, and there releases and runs price.stet and every_call.stet from
+# test/callers/. They say `must not panic`, and a release checks that differently for an added
+# package than for the project's own code, so releasing them here wouldn't do.
 set -eu
+. test/callers/project.sh
 
-package=$PWD
-project=$(mktemp -d)
-trap 'rm -rf "$project"' EXIT
-
-cp package.stet "$project"
-cd "$project"
-mkdir src
-stet add "$package" local/bigint
+add_package
 
 releases_and_prints() {
-  sed 's|^import bigint|import local/bigint|' "$package/test/callers/$1.stet" > src/main.stet
+  use_caller "$1"
   stet release src/main.stet --no-tests
   printed=$(out/main)
   echo "$1: $printed"

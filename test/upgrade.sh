@@ -2,21 +2,14 @@
 # Widens a ledger's saved fields in a project of its own, as README.md says to. Only there does Stet
 # compare the new type with the one that was recorded.
 set -eu
+. test/callers/project.sh
 
-package=$PWD
-project=$(mktemp -d)
-trap 'rm -rf "$project"' EXIT
-
-cp package.stet "$project"
-cd "$project"
-mkdir src
-
-cp "$package/test/callers/old_ledger.stet" src/main.stet
+use_caller old_ledger
 stet accept
 stet run src/main.stet
 
-stet add "$package" local/bigint
-sed 's|^import bigint|import local/bigint|' "$package/test/callers/new_ledger.stet" > src/main.stet
+add_package
+use_caller new_ledger
 stet accept
 stet needs src/main.stet --fix
 stet release src/main.stet --no-tests
