@@ -22,8 +22,6 @@ fn main() {
 }
 ```
 
-demo/main.stet totals a ledger and makes an exact orientation test.
-
 **Don't use it for secrets.** The time that a call takes depends on the values.
 
 ## Calls
