@@ -2,11 +2,14 @@
 import ./exponentiation
 import ./natural { Natural }
 
+// `must not panic` needs a fixed limit on the depth of `from_top_bits`. It halves a root's bits
+// until about 65 are left, and then takes off one at a time. A count of bits is an Int, which can
+// be halved at most 63 times, so 63 + 65 levels are enough for any number.
 const max_levels = 128
 
-// The most that `bit_length / degree` can be, for a root that takes this many levels. Each level
-// about halves that, apart from the last 65 or fewer, which only take 1 from it.
-spec fn reach(levels: Int) -> Int {
+// This many levels are enough if `bit_length / degree`, which is about the root's length, is no
+// more than this.
+spec fn max_root_bits(levels: Int) -> Int {
   if levels < 65 { levels } else { 64 + (1 << (levels - 65)) }
 }
 
@@ -16,7 +19,7 @@ pub inline fn root(n: Natural, degree: Int) -> Natural {
   claim result.value().power(degree) <= n.value() < (result.value() + 1).power(degree)
   claim terminates
 
-  proof natural.is_bounded(n, (reach(max_levels) + 1) * degree - 1)
+  proof natural.is_bounded(n, (max_root_bits(max_levels) + 1) * degree - 1)
   from_top_bits(n, degree, max_levels)
 }
 
@@ -25,7 +28,7 @@ pub inline fn root(n: Natural, degree: Int) -> Natural {
 // never to run out.
 fn from_top_bits(n: Natural, degree: Int, levels_left: Int) -> Natural {
   require degree >= 1, 0 <= levels_left <= max_levels
-  proved require n.value() < 1 << ((reach(levels_left) + 1) * degree - 1)
+  proved require n.value() < 1 << ((max_root_bits(levels_left) + 1) * degree - 1)
   claim result.value().power(degree) <= n.value() < (result.value() + 1).power(degree)
   decreases levels_left
 
@@ -75,17 +78,17 @@ fn descend(n: Natural, degree: Int, take start: Natural) -> Natural {
   }
 }
 
-// If a number is within reach, and isn't too short to have top bits, they need one level fewer.
+// If these levels are enough for a number that has top bits, one fewer is enough for those.
 proof fn uses_up_a_level(n: Int, top: Int, bits: Int, new_bits: Int, degree: Int, levels: Int) {
   require 1 <= degree < bits, levels >= 0, new_bits >= max(1, (bits / degree - 64) / 2)
-  require 1 << (bits - 1) <= n < 1 << ((reach(levels) + 1) * degree - 1)
+  require 1 << (bits - 1) <= n < 1 << ((max_root_bits(levels) + 1) * degree - 1)
   require top * (1 << (new_bits * degree)) <= n < 1 << bits
-  claim levels >= 1 and top < 1 << ((reach(levels - 1) + 1) * degree - 1)
+  claim levels >= 1 and top < 1 << ((max_root_bits(levels - 1) + 1) * degree - 1)
 
-  // What's left of the root's bits is within the next level's reach.
-  prove bits / degree - new_bits <= reach(levels - 1)
+  // The levels that are left are enough for the rest of the root's bits.
+  prove bits / degree - new_bits <= max_root_bits(levels - 1)
 
-  spec top_bits = (reach(levels - 1) + 1) * degree - 1
+  spec top_bits = (max_root_bits(levels - 1) + 1) * degree - 1
   prove bits <= top_bits + new_bits * degree
   shift_of_sum(top_bits, new_bits * degree)
 }
