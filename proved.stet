@@ -96,8 +96,8 @@ pub fn reads_a_bit_by_its_worth(n: BigInt, position: Int) -> Bool {
   n.has_bit(position) == is_odd
 }
 
-// Calls every operation, to prove that none of them can loop forever or panic. This claim can't
-// cover any recursion's depth, so that's left to `must not panic` in bigint.stet.
+// Calls every operation, to prove that none of them can loop forever. That none can panic is proved
+// by `must not panic` in bigint.stet.
 pub fn every_call_ends(
   a: BigInt,
   b: BigInt,
@@ -112,7 +112,6 @@ pub fn every_call_ends(
   error: bigint.Error,
 ) {
   claim terminates
-  claim never panics except ["deep recursion"]
 
   _ = (a.add(b), a.sub(b), a.mul(b), a.neg(), a.abs(), a.compare(b), a.sign(), a.bit_length())
   _ = (a.bit_and(b), a.bit_or(b), a.bit_xor(b), a.bit_not(), BigInt(n), "{a}")

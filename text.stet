@@ -69,12 +69,10 @@ pub fn BigInt.parse(text: Str, radix: Int = 10) -> BigInt fails Error {
 // if it's negative. For decimal, "{n}" does the same.
 pub fn BigInt.to_radix(self, radix: Int) -> Text fails Error {
   claim if 2 <= radix <= 36 {
-    succeeds and is_numeral(result.bytes, radix) and numeral_value(result.bytes, radix) == @value()
+    succeeds and is_printed_form(result.bytes, @value(), radix)
   } else {
     fails :invalid_radix
   }
-
-  claim if succeeds { is_printed_form(result.bytes, @value(), radix) }
 
   if not (2 <= radix <= 36) { fail :invalid_radix }
   @numeral(radix)
@@ -82,8 +80,9 @@ pub fn BigInt.to_radix(self, radix: Int) -> Text fails Error {
 
 BigInt is Shown {
   fn text(self) -> Text {
-    claim is_numeral(result.bytes, 10) and numeral_value(result.bytes, 10) == @value()
     claim is_printed_form(result.bytes, @value(), 10)
+
+    // The proof that a number reads back from JSON needs the same fact in terms of `printed`.
     claim result.bytes == @printed() by {
       printed_form_is_unique(result.bytes, @printed(), @value(), 10)
     }
@@ -120,7 +119,6 @@ pub BigInt is FromText {
 }
 
 fn BigInt.numeral(self, radix: digits.Radix) -> Text {
-  claim is_numeral(result.bytes, radix) and numeral_value(result.bytes, radix) == @value()
   claim is_printed_form(result.bytes, @value(), radix)
 
   var bytes = digits.format(@magnitude, radix)

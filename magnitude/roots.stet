@@ -17,7 +17,6 @@ spec fn max_root_bits(levels: Int) -> Int {
 pub inline fn root(n: Natural, degree: Int) -> Natural {
   require degree >= 1
   claim result.value().power(degree) <= n.value() < (result.value() + 1).power(degree)
-  claim terminates
 
   proof natural.is_bounded(n, (max_root_bits(max_levels) + 1) * degree - 1)
   from_top_bits(n, degree, max_levels)
