@@ -8,7 +8,7 @@ pub module
 must not panic
 
 part amounts, bits, division, floats, powers, splitting, text
-part proofs/amounts, proofs/floats
+part proofs/amounts, proofs/division, proofs/floats, proofs/powers, proofs/splitting
 
 import u128
 import ./magnitude/bitwise { Pattern, Position }

@@ -158,8 +158,3 @@ inline fn Division.step(self, direction: Direction, divisor: BigInt) -> Division
     remainder: @remainder.add_signed(divisor.negative == is_down, divisor.magnitude),
   }
 }
-
-proof fn half_is_nearest(quotient: Int, dividend: Int, divisor: Int) {
-  require 2 * (dividend - quotient * divisor).abs() <= divisor.abs()
-  claim is_nearest(quotient, dividend, divisor)
-}
