@@ -150,7 +150,8 @@ fn BigInt.div_rem_nearest(self, divisor: BigInt, ties: Ties) -> Division fails E
 
 type Direction = down | up
 
-// The same division, with its quotient moved by 1, and a remainder that makes up for that.
+// The same division, with its quotient moved by 1, and a remainder that makes up for that. Short
+// divisions were up to 40% slower with a branch here, or with `div_rem_truncated` not inline.
 inline fn Division.step(self, direction: Direction, divisor: BigInt) -> Division {
   is_down = direction == :down
   Division {
