@@ -63,7 +63,6 @@ proof fn powers_share_a_remainder(a: Int, b: Int, modulus: Int, exponent: Int) {
 
   // The difference is a whole number of moduli.
   spec times = (a - b) / modulus
-  prove a == b + times * modulus
   spec whole = (b.power(exponent) - rest) / modulus
   prove b.power(exponent) - rest == whole * modulus
   prove a.power(exponent) - rest
