@@ -118,3 +118,31 @@ fn with_quotient(reference: big.Integer?, dividend: BigInt, divisor: BigInt) -> 
   quotient = from_reference(reference else panic("the divisor isn't 0"))
   Division { quotient, remainder: dividend.sub(quotient.mul(divisor)) }
 }
+
+// bench/main.stet times the divisions of the next two tests.
+test "a ledger's amounts are each divided by 100" {
+  amounts = List.filled_by(100_000, i => BigInt(1000 + 7_919_317 * i))
+  floors = amounts.map(amount => amount.div_rem_floored(BigInt(100)).quotient.to_int())
+  expect floors.first() == 10 and floors.last() == 7_919_237_816
+  expect floors.sum() == 395_961_891_292_000
+
+  var tax = BigInt(0)
+  for amount in amounts {
+    tax = tax.add(amount.mul(BigInt(5)).div_rem_half_even(BigInt(100)).quotient)
+  }
+
+  expect tax == BigInt(1_979_809_456_707_500)
+}
+
+test "floored and Euclidean division agree on each divisor up to 100,000" {
+  (dividend, last) =
+    each((123_456_789_012, (1_234_567, 89_012)), (-123_456_789_012, (-1_234_568, 10_988)))
+
+  for divisor in 1..=100_000 {
+    (a, b) = (BigInt(dividend), BigInt(divisor))
+    expected = (dividend.floor_div(divisor), dividend.floor_mod(divisor))
+    expect as_ints(a.div_rem_floored(b)) == expected and as_ints(a.div_rem_euclidean(b)) == expected
+  }
+
+  expect three_ways(dividend, 100_000)[1..] == [last, last]
+}
