@@ -122,7 +122,7 @@ BigInt(1).shl(1 << 50, limit: 1_000_000)  // fails with :too_large, at once
 A refusal takes no more time or memory than a result of twice the limit's length would. With no limit, `:too_large` is just for a result that no machine could hold, and doesn't catch all of those. Text and JSON are read at any length, so if they come from a stranger, limit their size yourself.
 
 ## Speed
-A number is a sign and a list of 64-bit limbs, and one below 2^128 isn't kept on the heap. Karatsuba's method is used from 24 limbs, which is about 460 digits. Division and printing take quadratic time, except for printing in a radix that's a power of two. These times are from one core of an x86-64 server, and bench/main.stet measures sizes up to 19,000 digits.
+A number is a sign and a list of 64-bit limbs, and one below 2^128 isn't kept on the heap. Karatsuba's method is used from 24 limbs, which is about 460 digits. Division and printing take quadratic time, except for printing in a radix that's a power of two. These times are from one core of an x86-64 server, and bench/main.stet measures sizes up to 19,000 digits. It also times short divisions in bulk, as bench/short_division.stet does by itself.
 
 | Digits | Multiply | Divide a number twice as long | Parse | Print |
 |-:|-:|-:|-:|-:|

@@ -1,8 +1,10 @@
-// Times each operation at several sizes, beside Stet's own big.Integer.
+// Times short divisions in bulk, and then each operation at several sizes, beside Stet's own
+// big.Integer.
 import big
 import bigint { BigInt }
 import random
 import extra/timing
+import ./short_division
 
 fn hex_text(limbs: Size, seed: Int) -> Text {
   var rng = random.new(seed), text = "9"
@@ -48,5 +50,6 @@ fn time_size(limbs: Size) {
 }
 
 fn main() {
+  short_division.time_all()
   for limbs in [1, 4, 32, 1000] { time_size(limbs) }
 }
