@@ -34,7 +34,7 @@ pub spec fn is_half_even(quotient: Int, dividend: Int, divisor: Int) -> Bool {
 
 // Rounds the quotient toward zero, as Stet's `/` and `%` do. The remainder is 0 or has the sign of
 // the dividend.
-pub inline fn BigInt.div_rem_truncated(self, divisor: BigInt) -> Division fails Error {
+pub fn BigInt.div_rem_truncated(self, divisor: BigInt) -> Division fails Error {
   claim if divisor.value() == 0 { fails :division_by_zero } else { succeeds }
   claim if succeeds { result.divides(@value(), divisor.value()) }
   claim if succeeds {
@@ -72,7 +72,13 @@ pub fn BigInt.div_rem_euclidean(self, divisor: BigInt) -> Division fails Error {
 
   truncated = @div_rem_truncated(divisor)
   if not truncated.remainder.negative { return truncated }
-  truncated.step(if divisor.negative { :up } else { :down }, divisor)
+
+  // This is `step`, in the direction that adds the divisor's size to the remainder. Calling that,
+  // with a direction that isn't a constant, makes short divisions about 10% slower.
+  Division {
+    quotient: truncated.quotient.sub(BigInt(divisor.sign())),
+    remainder: truncated.remainder.add_signed(false, divisor.magnitude),
+  }
 }
 
 // Rounds the quotient toward positive infinity. The remainder is 0 or has the opposite sign to the
@@ -141,7 +147,8 @@ fn BigInt.div_rem_nearest(self, divisor: BigInt, ties: Ties) -> Division fails E
   if above.remainder.magnitude.is_less(below.remainder.magnitude) { return above }
 
   is_below_chosen = match ties {
-    :to_even => below.quotient.is_even()
+    // `is_even` changes what's inlined here, and made some negative divisions 10% slower.
+    :to_even => below.quotient.div_rem_truncated(BigInt(2)).remainder.is_zero()
     :away_from_zero => below.quotient.negative
   }
 
@@ -150,12 +157,13 @@ fn BigInt.div_rem_nearest(self, divisor: BigInt, ties: Ties) -> Division fails E
 
 type Direction = down | up
 
-// The same division, with its quotient moved by 1, and a remainder that makes up for that. Short
-// divisions were up to 40% slower with a branch here, or with `div_rem_truncated` not inline.
+// The same division, with its quotient moved by 1, and a remainder that makes up for that.
+//
+// This calls `add` and `sub`, and not the inline `add_signed`, to keep a division small enough to
+// be inlined in its caller. A larger one is slower even when it takes no step.
 inline fn Division.step(self, direction: Direction, divisor: BigInt) -> Division {
-  is_down = direction == :down
-  Division {
-    quotient: @quotient.add_signed(is_down, Natural.from_u64(1)),
-    remainder: @remainder.add_signed(divisor.negative == is_down, divisor.magnitude),
+  match direction {
+    :down => Division { quotient: @quotient.sub(BigInt(1)), remainder: @remainder.add(divisor) }
+    :up => Division { quotient: @quotient.add(BigInt(1)), remainder: @remainder.sub(divisor) }
   }
 }
